@@ -1,0 +1,61 @@
+// A chart says where the land and the currents are.
+import ./grid { Vector, zero }
+import ./tile { Fraction, Tile, is_aground, is_during_move }
+
+// Its points run from (0, 0) to (width, height).
+pub data Chart {
+  width: Size,
+  height: Size,
+  rows: List<List<Tile>>,                 // From south to north.
+  currents: Map<Vector, Vector> = Map(),  // The push at each marked point.
+}
+
+// Returns the square with this southwest corner. Everything off the chart is land.
+pub fn Chart.tile(self, corner: Vector) -> Tile {
+  row = @rows.get(corner.y) else return :land
+  row.get(corner.x) else :land
+}
+
+pub fn Chart.push(self, point: Vector) -> Vector { @currents.get(point) else zero }
+
+// The rule for land: at no time in the move is the boat aground in any square.
+pub spec fn stays_afloat(chart: Chart, from: Vector, to: Vector) -> Bool {
+  every corner: Vector { misses(chart.tile(corner), corner, from, to) }
+}
+
+pub spec fn misses(tile: Tile, corner: Vector, from: Vector, to: Vector) -> Bool {
+  every time: Fraction {
+    not (is_during_move(time) and is_aground(tile, corner, from, to, time))
+  }
+}
+
+pub fn Chart.is_clear(self, from: Vector, to: Vector) -> Bool {
+  claim result == stays_afloat(self, from, to)
+
+  // A square reaches one step east and north of its corner, so the search begins one step early.
+  west = min(from.x, to.x) - 1
+  south = min(from.y, to.y) - 1
+  for y in south..max(from.y, to.y) + 1 {
+    invariant every done: Vector { done.y >= y or misses(@tile(done), done, from, to) }
+
+    for x in west..max(from.x, to.x) + 1 {
+      invariant every done: Vector {
+        done.y != y or done.x >= x or misses(@tile(done), done, from, to)
+      }
+
+      corner = Vector(x, y)
+      if @tile(corner).time_aground(corner, from, to) is not none { return false }
+    }
+  }
+
+  true
+}
+
+proof fn far_squares_are_missed(tile: Tile, corner: Vector, from: Vector, to: Vector) {
+  about misses(tile, corner, from, to)
+  claim misses(tile, corner, from, to)
+    or (min(from.x, to.x) - 1 <= corner.x <= max(from.x, to.x)
+      and min(from.y, to.y) - 1 <= corner.y <= max(from.y, to.y))
+}
+
+pub fn Chart.is_water(self, point: Vector) -> Bool { @is_clear(point, point) }
