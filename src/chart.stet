@@ -59,3 +59,8 @@ proof fn far_squares_are_missed(tile: Tile, corner: Vector, from: Vector, to: Ve
 }
 
 pub fn Chart.is_water(self, point: Vector) -> Bool { @is_clear(point, point) }
+
+// Returns every point where a boat can float.
+pub fn Chart.water(self) -> List<Vector> {
+  grid.rectangle(zero, Vector(@width, @height)).filter(point => @is_water(point))
+}

@@ -11,5 +11,28 @@ pub fn Vector.plus(self, other: Vector) -> Vector { Vector(@x + other.x, @y + ot
 
 pub fn Vector.minus(self, other: Vector) -> Vector { Vector(@x - other.x, @y - other.y) }
 
+// The square of the length, which is always a whole number.
+pub fn Vector.squared(self) -> Int { @x * @x + @y * @y }
+
+// Returns the points of a rectangle, with its edges, row by row.
+pub fn rectangle(low: Vector, high: Vector) -> List<Vector> {
+  var points = List<Vector>()
+  for y in low.y..=high.y {
+    for x in low.x..=high.x { points.push(Vector(x, y)) }
+  }
+
+  points
+}
+
+// Returns the points that are at most `reach` from this one each way, including itself.
+pub fn Vector.around(self, reach: Int) -> List<Vector> {
+  rectangle(Vector(@x - reach, @y - reach), Vector(@x + reach, @y + reach))
+}
+
+pub fn Vector.neighbors(self) -> [Vector; 4] {
+  [Vector(@x + 1, @y), Vector(@x, @y + 1), Vector(@x - 1, @y), Vector(@x, @y - 1)]
+}
+
 expect Vector(1, 2).plus(Vector(3, -5)) == Vector(4, -3)
 expect Vector(1, 2).minus(Vector(3, -5)) == Vector(-2, 7)
+expect Vector(5, 5).around(1).size == 9
