@@ -11,6 +11,11 @@ pub fn Vector.plus(self, other: Vector) -> Vector { Vector(@x + other.x, @y + ot
 
 pub fn Vector.minus(self, other: Vector) -> Vector { Vector(@x - other.x, @y - other.y) }
 
+pub fn Vector.times(self, factor: Int) -> Vector { Vector(@x * factor, @y * factor) }
+
+// Positive if `other` points to the left of this vector, and negative if it points to the right.
+pub fn Vector.cross(self, other: Vector) -> Int { @x * other.y - @y * other.x }
+
 // The square of the length, which is always a whole number.
 pub fn Vector.squared(self) -> Int { @x * @x + @y * @y }
 

@@ -34,8 +34,7 @@ pub fn Side.after(self, lighthouse: Vector, from: Vector, to: Vector) -> Side {
 
   if (from.x <= lighthouse.x) == (to.x <= lighthouse.x) { return self }
   move = to.minus(from)
-  offset = lighthouse.minus(from)
-  leftward = move.x * offset.y - move.y * offset.x  // Positive if the lighthouse is on the left.
+  leftward = move.cross(lighthouse.minus(from))
   is_north = if move.x > 0 { leftward < 0 } else { leftward > 0 }
   if is_north { @other() } else { self }
 }
