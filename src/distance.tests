@@ -1,0 +1,20 @@
+import ./sketch { sketch }
+
+expect track_length([Vector(0, 0), Vector(3, 4), Vector(4, 5), Vector(4, 5)]) == 6414
+
+test "each way around an island has its own length" {
+  chart = sketch([
+    ".......",
+    ".......",
+    "..###..",
+    "..###..",
+    ".......",
+    ".......",
+  ])
+  lines = shortest_lines(chart, Vector(3, 3), Vector(1, 1))
+  expect lines.get((Vector(6, 1), :even)) == 5000
+
+  // By way of (1, 2), (2, 5), (5, 5) and (6, 2).
+  expect lines.get((Vector(6, 1), :odd)) == 1000 + 3162 + 3000 + 3162 + 1000
+  expect not lines.has((Vector(3, 3), :even))
+}

@@ -1,0 +1,117 @@
+// Makes a maze: grows a sea, and hunts it for a start and a dock where the longer way is quicker.
+import random { Rng }
+import ./chart { Chart }
+import ./currents
+import ./distance { shortest_lines, track_length }
+import ./grid { Vector }
+import ./islands { Archipelago }
+import ./lighthouse { Side, side_of }
+import ./sailing { is_course }
+import ./search { Survey }
+
+// `max_turns` leaves a few spare lines in the log that's printed under the chart.
+pub table Scale | width: Size | height: Size | currents: Size | min_turns: Int | max_turns: Int {
+  small         | 22          | 18           | 2              | 10             | 16
+  medium        | 29          | 24           | 4              | 15             | 22
+  large         | 37          | 30           | 6              | 20             | 28
+}
+
+// The long way is at least this much longer, so that anyone can see that it is.
+const min_detour_percent = 15
+
+// And it saves at least this many turns.
+const min_turns_saved = 2
+
+// How many starts to try in a sea before growing another.
+const starts_per_sea = 3
+
+pub type Maze {
+  pub readonly chart: Chart,
+  pub readonly lighthouse: Vector,
+  pub readonly start: Vector,
+  pub readonly dock: Vector,
+  pub readonly long_way: List<Vector>,   // The answer.
+  pub readonly short_way: List<Vector>,  // The quickest course on the other side.
+  long_side: Side,
+}
+  claim is_course(@chart, @start, @dock, @long_way) and is_course(@chart, @start, @dock, @short_way)
+  claim side_of(@lighthouse, @long_way) == @long_side
+  claim side_of(@lighthouse, @short_way) != @long_side
+
+  // The long way really is longer, and takes fewer turns.
+  claim track_length(@long_way) * 100 >= track_length(@short_way) * 115
+  claim @short_way.size >= @long_way.size + 2
+
+  // No course beats the answer, and none on the other side beats the short way.
+  claim every rival: List<Vector> {
+    if is_course(@chart, @start, @dock, rival) {
+      rival.size >= @long_way.size
+        and (side_of(@lighthouse, rival) == @long_side or rival.size >= @short_way.size)
+    }
+  }
+
+// Returns the maze with this dock, if the quicker side of the lighthouse has the longer course.
+fn Maze.of(survey: Survey, dock: Vector) -> Maze? {
+  even = try survey.quickest(dock, :even)
+  odd = try survey.quickest(dock, :odd)
+  long_side: Side = if even.size < odd.size { :even } else { :odd }
+  (long_way, short_way) = if long_side is :even { (even, odd) } else { (odd, even) }
+  if short_way.size < long_way.size + min_turns_saved { return none }
+  if not is_detour(track_length(long_way), track_length(short_way)) { return none }
+  Maze {
+    chart: survey.chart,
+    lighthouse: survey.lighthouse,
+    start: survey.start,
+    dock,
+    long_way,
+    short_way,
+    long_side,
+  }
+}
+
+fn is_detour(long: Int, short: Int) -> Bool { long * 100 >= short * (100 + min_detour_percent) }
+
+pub fn Maze.turns(self) -> Int { @long_way.size - 1 }
+
+pub fn Maze.short_way_turns(self) -> Int { @short_way.size - 1 }
+
+// The same seed and scale always make the same maze.
+pub fn make(seed: Int, scale: Scale) -> Maze {
+  var rng = random.new(seed)
+  loop {
+    Archipelago { chart: bare, lighthouse } = islands.grow(scale.width, scale.height, edit rng)
+    var chart = bare
+    currents.add(edit chart, scale.currents, edit rng)
+    berths = chart.water().filter(point => is_berth(chart, point))
+    for start in rng.sample(berths, starts_per_sea) {
+      if best_maze(Survey(chart, lighthouse, start), berths, scale) is some(maze) { return maze }
+    }
+  }
+}
+
+// The start and the dock are by a shore, and away from the currents.
+fn is_berth(chart: Chart, point: Vector) -> Bool {
+  point.around(1).all(near => not chart.currents.has(near))
+    and point.neighbors().any(near => not chart.is_water(near))
+}
+
+// Picks the dock at which the long way saves the most turns.
+fn best_maze(survey: Survey, docks: [Vector], scale: Scale) -> Maze? {
+  lines = shortest_lines(survey.chart, survey.lighthouse, survey.start)
+  mazes = docks.filter_map(dock => Maze.of(survey, dock)).filter(maze => {
+    scale.min_turns <= maze.turns() <= scale.max_turns
+      and maze.meets_current()
+      and maze.looks_longer(lines)
+  })
+
+  mazes.max_by(maze => maze.short_way_turns() - maze.turns())
+}
+
+fn Maze.meets_current(self) -> Bool { @long_way.any(point => @chart.currents.has(point)) }
+
+// A course can be longer just because it swings wide. This asks if its channel is longer too.
+fn Maze.looks_longer(self, lines: Map<(Vector, Side), Int>) -> Bool {
+  long = lines.get((@dock, @long_side)) else return false
+  short = lines.get((@dock, @long_side.other())) else return false
+  is_detour(long, short)
+}

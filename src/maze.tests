@@ -1,0 +1,30 @@
+import ./grid
+import ./sketch { sketch }
+import ./sailing
+
+test "a maze has a fair number of turns, and the answer meets a current" {
+  set_time_limit(120s)
+  scale = each(Scale.all)
+  maze = make(each(2, 4), scale)
+  expect scale.min_turns <= maze.turns() <= scale.max_turns
+  expect sailing.log(maze.chart, maze.long_way).any(turn => turn.push != grid.zero)
+  expect maze.start != maze.dock
+  expect not maze.chart.currents.has(maze.start) and not maze.chart.currents.has(maze.dock)
+}
+
+test "the seed decides the maze" {
+  expect make(3, :small) == make(3, :small) and make(3, :small).chart != make(0, :small).chart
+}
+
+test "a sea where the short way is also the quick way makes no maze" {
+  chart = sketch([
+    ".........",
+    ".........",
+    "...###...",
+    "...###...",
+    ".........",
+    ".........",
+  ])
+
+  expect Maze.of(Survey(chart, Vector(4, 3), Vector(1, 1)), Vector(8, 1)) is none
+}
