@@ -20,5 +20,5 @@
 7. The sheets show exactly the land, the currents and the course that were searched.
 
 ## Other rules
-- Everything outside the chart's frame is land, so a move may not touch the frame.
+- Land surrounds every sea, so a boat can't leave the chart.
 - There is no speed limit.

@@ -1,0 +1,178 @@
+// Draws a chart in SVG. The point (0, 0) is at the origin, and north is up.
+import markup
+import random
+import ./chart { Chart }
+import ./grid { Vector, rectangle, zero }
+import ./tile { Tile }
+
+// The side of a square, before the picture is scaled to fit its page.
+pub const unit = 20
+
+pub const ink = "#1d3247"
+pub const current_blue = "#1668b3"
+
+// Returns a point's SVG coordinates.
+pub fn at(point: Vector) -> Text { "{point.x * unit},{-point.y * unit}" }
+
+// Draws a chart and a square's width of the land around it, with numbered axes outside that.
+pub fn sea(chart: Chart, lighthouse_point: Vector) -> Html {
+  land = land_path(chart)
+  shore = shore_path(chart)
+  frame = frame_path(chart)
+  """
+    <clipPath id="inland"><path d="{land}"/></clipPath>
+    <path d="{frame}" fill="#f3fafd"/>
+    <path d="{shore}" fill="none" stroke="#dceff8" stroke-width="14" stroke-linecap="round"/>
+    {current_tint(chart)}
+    <path id="land" d="{land}" fill="#b5d398"/>
+    <path d="{shore}" clip-path="url(#inland)" fill="none" stroke="#f0dfa8" stroke-width="11" stroke-linecap="round"/>
+    {graph_paper(chart)}
+    {woods(chart, lighthouse_point)}
+    <path d="{shore}" fill="none" stroke="#6b5a36" stroke-width="1.3" stroke-linecap="round"/>
+    <g id="currents">{chart.currents.map((point, push) => current_arrow(point, push))}</g>
+    <path d="{frame}" fill="none" stroke="{ink}" stroke-width="1.6"/>
+    {lighthouse(lighthouse_point)}
+    {axes(chart)}
+    """
+}
+
+fn polygon(corners: [Vector]) -> Text { "M{corners.map(point => at(point)).join("L")}Z" }
+
+fn segment(from: Vector, to: Vector) -> Text { "M{at(from)}L{at(to)}" }
+
+fn frame_path(chart: Chart) -> Text {
+  east = chart.width + 1
+  north = chart.height + 1
+  polygon([Vector(-1, -1), Vector(east, -1), Vector(east, north), Vector(-1, north)])
+}
+
+// Returns the corners of a square's land, counterclockwise.
+fn outline(tile: Tile, southwest: Vector) -> List<Vector> {
+  southeast = southwest.plus(Vector(1, 0))
+  northeast = southwest.plus(Vector(1, 1))
+  northwest = southwest.plus(Vector(0, 1))
+  match tile {
+    :water => []
+    :land => [southwest, southeast, northeast, northwest]
+    :southwest => [southwest, southeast, northwest]
+    :southeast => [southwest, southeast, northeast]
+    :northeast => [southeast, northeast, northwest]
+    :northwest => [southwest, northeast, northwest]
+  }
+}
+
+fn land_outlines(chart: Chart) -> List<List<Vector>> {
+  rectangle(Vector(-1, -1), Vector(chart.width, chart.height))
+    .map(corner => outline(chart.tile(corner), corner))
+    .filter(corners => not corners.is_empty())
+}
+
+// The corners aren't rounded off, since a move that looks clear has to be clear.
+fn land_path(chart: Chart) -> Text {
+  land_outlines(chart).map(corners => polygon(corners)).join("")
+}
+
+// Two pieces of land go along their shared edge in opposite directions. What's unshared is shore.
+fn shore_edges(chart: Chart) -> List<(Vector, Vector)> {
+  var edges = Set<(Vector, Vector)>()
+  for corners in land_outlines(chart) {
+    for i, corner in corners { edges.add((corner, corners[(i + 1) % corners.size])) }
+  }
+
+  edges.keys().filter(((from, to)) => {
+    not edges.has((to, from)) and 0 <= from.x <= chart.width and 0 <= from.y <= chart.height
+  })
+}
+
+fn shore_path(chart: Chart) -> Text {
+  shore_edges(chart).map(((from, to)) => segment(from, to)).join("")
+}
+
+// Every fifth line is heavier, to help with counting.
+fn graph_paper(chart: Chart) -> Html {
+  var light = "", heavy = ""
+  for x in 0..=chart.width {
+    edit lines = if x % 5 == 0 { heavy } else { light }
+    lines.add(segment(Vector(x, -1), Vector(x, chart.height + 1)))
+  }
+
+  for y in 0..=chart.height {
+    edit lines = if y % 5 == 0 { heavy } else { light }
+    lines.add(segment(Vector(-1, y), Vector(chart.width + 1, y)))
+  }
+
+  """
+    <path d="{light}" stroke="#35658a" stroke-opacity="0.33" stroke-width="0.5"/>
+    <path d="{heavy}" stroke="#35658a" stroke-opacity="0.45" stroke-width="0.9"/>
+    """
+}
+
+fn axes(chart: Chart) -> Html {
+  var labels = List<Html>()
+  for x in 0..=chart.width {
+    labels.push("<text x='{x * unit}' y='{unit + 11}'>{x}</text>")
+  }
+
+  for y in 0..=chart.height {
+    labels.push("<text x='{-unit - 9}' y='{3 - y * unit}'>{y}</text>")
+  }
+
+  "<g font-size='9' text-anchor='middle' fill='{ink}'>{labels}</g>"
+}
+
+// Plants trees on a third of the squares that are well inland, but not in the clearing.
+fn woods(chart: Chart, clearing: Vector) -> List<Html> {
+  var trees = List<Html>(), rng = random.new(0)
+  for corner in rectangle(zero, Vector(chart.width - 1, chart.height - 1)) {
+    is_inland = corner.neighbors().all(near => chart.tile(near) is :land)
+    if is_inland and corner.minus(clearing).squared() > 2 and rng.below(3) == 0 {
+      top = "{rng.between(7, 13)},{rng.between(-19, -15)}"
+      trees.push("<path transform='translate({at(corner)})' d='M{top}{tree}' fill='#7ba768'/>")
+    }
+  }
+
+  trees
+}
+
+const tree = "l4,6h-2l3.5,5h-4.5v3h-2v-3h-4.5l3.5,-5h-2z"
+
+fn current_tint(chart: Chart) -> Html {
+  squares = chart.currents.map((point, _) => "M{at(point)}m-10,-10h20v20h-20z").join("")
+  "<path d='{squares}' fill='#c2e3f7'/>"
+}
+
+// The arrow is centered on the point that pushes.
+pub fn current_arrow(point: Vector, push: Vector) -> Html {
+  degrees = F64(-push.y).atan2(F64(push.x)).to_degrees().to_fixed(0)
+  "<path transform='translate({at(point)}) rotate({degrees})' d='M-6,-1h6v-3l7,4l-7,4v-3h-6z' fill='{current_blue}'/>"
+}
+
+pub fn boat(point: Vector) -> Html {
+  """
+    <g class="boat" transform="translate({at(point)})">
+    <circle r="9.5" fill="#fff" stroke="#1f7a4d" stroke-width="1.6"/>
+    <path d="M-6.5,2.5h13l-3,4h-7zM0.6,-7.5l5,9h-5zM-0.6,-5v6.5h-4.4z" fill="#1f7a4d"/>
+    </g>
+    """
+}
+
+pub fn dock(point: Vector) -> Html {
+  """
+    <g class="dock" transform="translate({at(point)})" fill="none" stroke="#8a3b12" stroke-width="1.6" stroke-linecap="round">
+    <circle r="9.5" fill="#ffe9a8"/>
+    <circle cy="-5" r="1.5" stroke-width="1.2"/>
+    <path d="M0,-3.3V6.3M-3,-1.3h6M-5.3,2q1,4.3 5.3,4.3t5.3,-4.3"/>
+    </g>
+    """
+}
+
+fn lighthouse(point: Vector) -> Html {
+  """
+    <g class="lighthouse" transform="translate({at(point)})" stroke="{ink}" stroke-width="0.9" stroke-linejoin="round">
+    <path d="M0,-10.5l-17,-5v10zM0,-10.5l17,-5v10z" fill="#ffe066" stroke="none"/>
+    <path d="M-6.5,15l2.5,-22h8l2.5,22z" fill="#fff"/>
+    <path d="M-6,10.6l0.5,-4.4h11l0.5,4.4zM-5,1.8l0.5,-4.4h9l0.5,4.4zM-4.5,-13l4.5,-5l4.5,5z" fill="#d1392c"/>
+    <path d="M-3,-13h6v6h-6zM-6,-7h12M-9,15h18" fill="#ffe066"/>
+    </g>
+    """
+}
