@@ -3,13 +3,13 @@ import markup
 import random
 import ./chart { Chart }
 import ./grid { Vector, rectangle, zero }
+import ./sailing
 import ./tile { Tile }
 
 // The side of a square, before the picture is scaled to fit its page.
 pub const unit = 20
 
 pub const ink = "#1d3247"
-pub const current_blue = "#1668b3"
 
 // Returns a point's SVG coordinates.
 pub fn at(point: Vector) -> Text { "{point.x * unit},{-point.y * unit}" }
@@ -26,7 +26,7 @@ pub fn sea(chart: Chart, lighthouse_point: Vector) -> Html {
     {current_tint(chart)}
     <path id="land" d="{land}" fill="#b5d398"/>
     <path d="{shore}" clip-path="url(#inland)" fill="none" stroke="#f0dfa8" stroke-width="11" stroke-linecap="round"/>
-    {graph_paper(chart)}
+    {graph_paper(chart, 1)}
     {woods(chart, lighthouse_point)}
     <path d="{shore}" fill="none" stroke="#6b5a36" stroke-width="1.3" stroke-linecap="round"/>
     <g id="currents">{chart.currents.map((point, push) => current_arrow(point, push))}</g>
@@ -89,16 +89,16 @@ fn shore_path(chart: Chart) -> Text {
 }
 
 // Every fifth line is heavier, to help with counting.
-fn graph_paper(chart: Chart) -> Html {
+fn graph_paper(chart: Chart, border: Int) -> Html {
   var light = "", heavy = ""
   for x in 0..=chart.width {
     edit lines = if x % 5 == 0 { heavy } else { light }
-    lines.add(segment(Vector(x, -1), Vector(x, chart.height + 1)))
+    lines.add(segment(Vector(x, -border), Vector(x, chart.height + border)))
   }
 
   for y in 0..=chart.height {
     edit lines = if y % 5 == 0 { heavy } else { light }
-    lines.add(segment(Vector(-1, y), Vector(chart.width + 1, y)))
+    lines.add(segment(Vector(-border, y), Vector(chart.width + border, y)))
   }
 
   """
@@ -141,10 +141,44 @@ fn current_tint(chart: Chart) -> Html {
   "<path d='{squares}' fill='#c2e3f7'/>"
 }
 
+// Returns the transform that puts a shape at `point`, with its x axis along `direction`.
+fn facing(point: Vector, direction: Vector) -> Text {
+  degrees = F64(-direction.y).atan2(F64(direction.x)).to_degrees()
+  "translate({at(point)}) rotate({degrees.to_fixed(0)})"
+}
+
 // The arrow is centered on the point that pushes.
-pub fn current_arrow(point: Vector, push: Vector) -> Html {
-  degrees = F64(-push.y).atan2(F64(push.x)).to_degrees().to_fixed(0)
-  "<path transform='translate({at(point)}) rotate({degrees})' d='M-6,-1h6v-3l7,4l-7,4v-3h-6z' fill='{current_blue}'/>"
+fn current_arrow(point: Vector, push: Vector) -> Html {
+  "<path transform='{facing(point, push)}' d='M-6,-1h6v-3l7,4l-7,4v-3h-6z' fill='#1668b3'/>"
+}
+
+// How an arrow is drawn. `dashes` is an SVG dash pattern.
+pub table Pen | color: Str | width: F64 | dashes: Str {
+  solid       | "#c8261b"  | 2.0        | "none"
+  dashed      | "#5b4a8a"  | 1.2        | "3 2.5"
+}
+
+// Draws a move. Its head stops `setback` short of `to`, to stay clear of a symbol there.
+pub fn arrow(from: Vector, to: Vector, pen: Pen, setback: Int = 0) -> Html {
+  """
+    <path class="{pen.name}" d="{segment(from, to)}" stroke="{pen.color}" stroke-width="{pen.width}" stroke-dasharray="{pen.dashes}"/>
+    <path transform="{facing(to, to.minus(from))}" d="M{-setback},0l-8.5,-3.6l1.5,3.6l-1.5,3.6z" fill="{pen.color}"/>
+
+    """
+}
+
+// Draws a move from `before` to `point`, its repeat, and a dot wherever the boat may go next.
+pub fn choices(chart: Chart, before: Vector, point: Vector) -> Html {
+  repeated = point.plus(point.minus(before))
+  dots = sailing.next_points(chart, before, point).map(to => "M{at(to)}h0").join("")
+  """
+    {current_tint(chart)}
+    {graph_paper(chart, 0)}
+    {arrow(before, point, :solid)}
+    {arrow(point, repeated, :dashed)}
+    {chart.currents.map((marked, push) => current_arrow(marked, push))}
+    <path class="choices" d="{dots}" stroke="{ink}" stroke-width="5.5" stroke-linecap="round"/>
+    """
 }
 
 pub fn boat(point: Vector) -> Html {

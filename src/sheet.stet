@@ -1,7 +1,10 @@
 // Lays out the printed pages.
 import markup
+import ./chart { Chart }
+import ./grid { Vector }
 import ./maze { Maze }
 import ./picture { ink, unit }
+import ./tile { Tile }
 
 // There are four units to the millimeter. The page fits both A4 and US Letter paper.
 const page_width = 840
@@ -9,11 +12,104 @@ const page_height = 1116
 const margin = 40
 const text_width = page_width - 2 * margin
 const chart_top = 96
+const text_top = 758
 
 // Returns the puzzle as an SVG file. `name` says which maze it is, so that its key can be made.
 pub fn puzzle(maze: Maze, name: Str) -> Text {
   goal = "Sail from the boat to the anchor, and stop there. It can be done in {maze.turns()} turns, and no fewer."
-  page("A Maze With Momentum", name, goal, chart(maze, ""))
+  blank_log = log_table(["Speed", "Position"], List.filled(blank_turns, []), 928, 26)
+  page(
+    "A Maze With Momentum",
+    name,
+    goal,
+    "{fitted_chart(maze, "")}{paragraph(rules)}{examples()}{blank_log}",
+  )
+}
+
+const blank_turns = 2 * turns_per_band
+
+const rules: List<Text> = [
+  "1.  The boat sits where grid lines cross. At speed (3, −1) it moves 3 right and 1 down.",
+  "2.  It starts at rest, as if its last move was (0, 0).",
+  "3.  Each turn, repeat the last move. You may steer by changing each number by up to 1.",
+  "4.  If a move starts on a blue arrow, the current adds a push: (1, 0) for →, (1, 1) for ↗.",
+  "     The push stays in the move when you repeat it. Passing over an arrow does nothing.",
+  "5.  Draw each move as a straight line. It may not touch land, not even at a corner.",
+  "6.  Slow down in time! Your last move must be (0, 0), on the anchor. It counts as a turn.",
+  "",
+  "Which way around the lighthouse is quicker?",
+]
+
+// Sets lines of text under the chart.
+fn paragraph(lines: [Text]) -> Html {
+  var rows = List<Html>()
+  for i, line in lines {
+    rows.push("<text x='{margin}' y='{text_top + 18 * i}' xml:space='preserve'>{line}</text>\n")
+  }
+
+  "{rows}"
+}
+
+// Shows the same move in calm water and in a current.
+fn examples() -> Html {
+  calm = Chart { width: 7, height: 6, rows: List.filled(6, List.filled(7, Tile.water)) }
+  pushed = Chart { ..calm, currents: Map.of_pairs([(Vector(3, 2), Vector(0, 1))]) }
+  left = example(calm, 556, "After the move (2, 1),", "go to any dot.")
+  right = example(pushed, 688, "This current adds (0, 1),", "so the dots shift up.")
+  "{left}{right}"
+}
+
+fn example(sea: Chart, x: Int, first_line: Str, second_line: Str) -> Html {
+  """
+    <g transform="translate({x},{text_top + 88})" font-size="10.5" text-anchor="middle">
+    <g transform="scale(0.8)">{picture.choices(sea, Vector(1, 1), Vector(3, 2))}</g>
+    <text x="56" y="16">{first_line}</text><text x="56" y="30">{second_line}</text>
+    </g>
+
+    """
+}
+
+const turns_per_band = 15
+const heading_width = 70
+const cell_width = (text_width - heading_width) / turns_per_band
+
+// Draws a table with a column for each turn, which wraps onto more bands. A column may be empty.
+fn log_table(headings: [Str], columns: [List<Text>], top: Int, row_height: Int) -> Html {
+  number_height = 16
+  band_height = number_height + headings.size * row_height + 12
+  var cells = List<Html>()
+  for i, column in columns {
+    x = margin + heading_width + i % turns_per_band * cell_width
+    y = top + i / turns_per_band * band_height
+    cells.push(cell(x, y, cell_width, number_height, :heading, "{i + 1}"))
+    for row in 0..headings.size {
+      row_top = y + number_height + row * row_height
+      cells.push(cell(x, row_top, cell_width, row_height, :entry, column.get(row) else ""))
+    }
+
+    if i % turns_per_band == 0 {
+      cells.push(cell(margin, y, heading_width, number_height, :heading, "Turn"))
+      for row, heading in headings {
+        row_top = y + number_height + row * row_height
+        cells.push(cell(margin, row_top, heading_width, row_height, :heading, heading))
+      }
+    }
+  }
+
+  "<g id='log' font-size='10.5' text-anchor='middle'>{cells}</g>"
+}
+
+table Cell | fill: Str | weight: Str {
+  heading  | "#e6eff5" | "bold"
+  entry    | "#fff"    | "normal"
+}
+
+fn cell(x: Int, y: Int, width: Int, height: Int, kind: Cell, text: Str) -> Html {
+  """
+    <rect x="{x}" y="{y}" width="{width}" height="{height}" fill="{kind.fill}" stroke="#8aa3b5" stroke-width="0.6"/>
+    <text class="{kind.name}" x="{x + width / 2}" y="{y + height / 2 + 4}" font-weight="{kind.weight}">{text}</text>
+
+    """
 }
 
 fn page(title: Str, name: Str, lead: Str, body: Html) -> Text {
@@ -32,7 +128,7 @@ fn page(title: Str, name: Str, lead: Str, body: Html) -> Text {
 }
 
 // Scales the chart to the width of the page. `courses` is drawn under the boat and the dock.
-fn chart(maze: Maze, courses: Html) -> Html {
+fn fitted_chart(maze: Maze, courses: Html) -> Html {
   // There's a square of land on each side, and the axis takes up one more.
   scale = (F64(text_width) / F64((maze.chart.width + 3) * unit)).to_fixed(4)
   """
