@@ -11,6 +11,13 @@ test "it prints the maze for a seed" with scenarios {
   })
 }
 
+test "--key prints the same maze's key" with scenarios {
+  with_tool(() => {
+    expect run_command("--size small --seed 3 --key")
+      == scenarios.CommandResult { stdout: sheet.key(maze.make(3, :small), "small sea, seed 3") }
+  })
+}
+
 test "a wrong option makes no maze" with scenarios {
   with_tool(() => {
     refused = run_command(each("--size huge", "--seed x", "--seed 9223372036854775808", "extra"))

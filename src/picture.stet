@@ -167,6 +167,26 @@ pub fn arrow(from: Vector, to: Vector, pen: Pen, setback: Int = 0) -> Html {
     """
 }
 
+// Draws every move of a course. A turn at rest has no length, so it's a ring.
+pub fn course(track: [Vector], pen: Pen) -> List<Html> {
+  List.filled_by(track.size - 1, i => {
+    (from, to) = (track[i], track[i + 1])
+    is_at_symbol = to == track[0] or to == track[track.size - 1]
+    if from == to {
+      ring(to, if is_at_symbol { 12 } else { 4 }, pen)
+    } else {
+      arrow(from, to, pen, if is_at_symbol { 9 } else { 0 })
+    }
+  })
+}
+
+fn ring(point: Vector, radius: Int, pen: Pen) -> Html {
+  """
+    <circle class="{pen.name}" transform="translate({at(point)})" r="{radius}" fill="none" stroke="{pen.color}" stroke-width="{pen.width}" stroke-dasharray="{pen.dashes}"/>
+
+    """
+}
+
 // Draws a move from `before` to `point`, its repeat, and a dot wherever the boat may go next.
 pub fn choices(chart: Chart, before: Vector, point: Vector) -> Html {
   repeated = point.plus(point.minus(before))

@@ -1,9 +1,12 @@
 // Lays out the printed pages.
 import markup
 import ./chart { Chart }
-import ./grid { Vector }
+import ./distance
+import ./grid { Vector, zero }
+import ./labels
 import ./maze { Maze }
 import ./picture { ink, unit }
+import ./sailing
 import ./tile { Tile }
 
 // There are four units to the millimeter. The page fits both A4 and US Letter paper.
@@ -39,6 +42,33 @@ const rules: List<Text> = [
   "",
   "Which way around the lighthouse is quicker?",
 ]
+
+// Returns the answer key as an SVG file.
+pub fn key(maze: Maze, name: Str) -> Text {
+  lead = "The long way around takes {maze.turns()} turns. The short way takes {maze.short_way_turns()} at best."
+  courses: Html = "{picture.course(maze.short_way, :dashed)}{picture.course(maze.long_way, :solid)}"
+  notes: List<Text> = [
+    "Solid red arrows: the quickest course, {squares(maze.long_way)} squares long. Other courses may tie with it, but none is quicker.",
+    "Dashed arrows: the quickest course on the other side of the lighthouse, only {squares(maze.short_way)} squares long.",
+    "A ring is a turn at rest. In the table, each speed is the one before it, plus the current, plus the steering.",
+    "The boat starts at {pair(maze.start)} with speed (0, 0), and each position is the one before it plus the speed.",
+  ]
+  columns = sailing.log(maze.chart, maze.long_way).map(turn => log_column(turn))
+  log = log_table(["Current", "Steering", "Speed", "Position"], columns, 838, 24)
+  drawn = fitted_chart(maze, "{courses}{labels.turn_numbers(maze.long_way)}")
+  page("A Maze With Momentum: Key", name, lead, "{drawn}{paragraph(notes)}{log}")
+}
+
+fn log_column(turn: sailing.Turn) -> List<Text> {
+  push = if turn.push == zero { "" } else { pair(turn.push) }
+  [push, pair(turn.steer), pair(turn.move), pair(turn.to)]
+}
+
+fn pair(vector: Vector) -> Text { "({vector.x}, {vector.y})".replace("-", "−") }
+
+fn squares(track: [Vector]) -> Text {
+  (F64(distance.track_length(track)) / F64(distance.per_square)).to_fixed(1)
+}
 
 // Sets lines of text under the chart.
 fn paragraph(lines: [Text]) -> Html {

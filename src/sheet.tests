@@ -10,3 +10,22 @@ test "the examples have nine dots each, and the current lifts them" {
   expect drawn.count("h0") == 18
   expect drawn.contains("d=\"M100,-60h0") and drawn.contains("d=\"M100,-80h0")
 }
+
+test "the key draws each turn of both courses, and the puzzle gives neither away" {
+  made = maze.make(3, :small)
+  expect key(made, "").count("class=\"solid\"") == made.turns()
+  expect key(made, "").count("class=\"dashed\"") == made.short_way_turns()
+  expect puzzle(made, "").count("class=\"solid\"") == examples().text().count("class=\"solid\"")
+}
+
+test "a column of the log has the current, the steering, the speed and the position" {
+  turn = sailing.Turn {
+    from: Vector(9, 9),
+    push: Vector(0, 1),
+    steer: Vector(-1, 0),
+    move: Vector(-3, 2),
+    to: Vector(6, 11),
+  }
+
+  expect log_column(turn) == ["(0, 1)", "(−1, 0)", "(−3, 2)", "(6, 11)"]
+}
