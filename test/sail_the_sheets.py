@@ -1,0 +1,166 @@
+#!/usr/bin/env python3
+"""Plays mazes from nothing but their printed sheets, as a very patient student would.
+
+It shares no code or method with the program: it reads the land from the SVG, tests each move by
+crossing lines, and tells the lighthouse's sides apart by a ray that runs east.
+
+With no arguments it tries a few seeds. `sail_the_sheets.py SIZE COUNT` tries COUNT of one size.
+"""
+import functools
+import math
+import os
+import re
+import subprocess
+import sys
+import xml.etree.ElementTree as ElementTree
+from collections import defaultdict
+
+UNIT = 20
+STEERS = [(x, y) for x in (-1, 0, 1) for y in (-1, 0, 1)]
+
+
+def add(a, b):
+    return (a[0] + b[0], a[1] + b[1])
+
+
+def subtract(a, b):
+    return (a[0] - b[0], a[1] - b[1])
+
+
+def points(text):
+    """Reads SVG coordinates, which all have to be where grid lines cross."""
+    pairs = [(float(x) / UNIT, -float(y) / UNIT) for x, y in re.findall(r"([-\d.]+),([-\d.]+)", text)]
+    assert all(x.is_integer() and y.is_integer() for x, y in pairs), text
+    return [(int(x), int(y)) for x, y in pairs]
+
+
+def turning(a, b, c):
+    return (b[0] - a[0]) * (c[1] - a[1]) - (b[1] - a[1]) * (c[0] - a[0])
+
+
+def segments_meet(a, b, c, d):
+    boxes_meet = all(
+        min(a[i], b[i]) <= max(c[i], d[i]) and min(c[i], d[i]) <= max(a[i], b[i]) for i in (0, 1)
+    )
+    return (
+        boxes_meet
+        and turning(a, b, c) * turning(a, b, d) <= 0
+        and turning(c, d, a) * turning(c, d, b) <= 0
+    )
+
+
+class Sheet:
+    def __init__(self, *arguments):
+        svg = subprocess.run([os.environ["PROGRAM"], *arguments], check=True, capture_output=True)
+        self.root = ElementTree.fromstring(svg.stdout)
+        self.text = " ".join(self.root.itertext())
+        self.start, self.dock, self.lighthouse = (
+            points(self.root.find(f".//*[@class='{name}']").get("transform"))[0]
+            for name in ("boat", "dock", "lighthouse")
+        )
+
+        self.edges = defaultdict(list)  # The edges of the land that start at each point.
+        for shape in self.root.find(".//*[@id='land']").get("d").split("Z"):
+            corners = points(shape)
+            for i, corner in enumerate(corners):
+                self.edges[corner].append(corners[i - 1])
+
+        self.currents = {}
+        for arrow in self.root.find(".//*[@id='currents']"):
+            transform = arrow.get("transform")
+            angle = math.radians(int(re.search(r"rotate\((.*)\)", transform)[1]))
+            self.currents[points(transform)[0]] = (round(math.cos(angle)), -round(math.sin(angle)))
+
+    def chart(self):
+        return (self.start, self.dock, self.lighthouse, dict(self.edges), self.currents)
+
+    def number(self, pattern):
+        return float(re.search(pattern, self.text)[1])
+
+    @functools.cache
+    def is_clear(self, a, b):
+        return not any(
+            segments_meet(a, b, (x, y), end)
+            for x in range(min(a[0], b[0]) - 1, max(a[0], b[0]) + 2)
+            for y in range(min(a[1], b[1]) - 1, max(a[1], b[1]) + 2)
+            for end in self.edges.get((x, y), ())
+        )
+
+    def crosses_ray(self, a, b):
+        low, high = sorted((a, b), key=lambda point: point[1])
+        return low[1] <= self.lighthouse[1] < high[1] and turning(low, high, self.lighthouse) > 0
+
+    def fewest_turns(self):
+        """Returns the fewest turns to dock on each side of the lighthouse."""
+        wave = {(self.start, (0, 0), False)}
+        seen, fewest, turns = set(wave), {}, 0
+        while wave and len(fewest) < 2:
+            turns += 1
+            reached = set()
+            for at, speed, side in wave:
+                for steer in STEERS:
+                    move = add(add(speed, steer), self.currents.get(at, (0, 0)))
+                    to = add(at, move)
+                    if self.is_clear(at, to):
+                        reached.add((to, move, side ^ self.crosses_ray(at, to)))
+            wave = reached - seen
+            seen |= wave
+            fewest.update({side: turns for side in (False, True) if (self.dock, (0, 0), side) in wave})
+        return fewest
+
+    def sail(self, pen):
+        """Follows the arrows of one pen by the rules. Returns the log, the side and the length."""
+        at, speed, side, log, length = self.start, (0, 0), False, [], 0
+        for mark in self.root.findall(f".//*[@class='{pen}']"):
+            ends = points(mark.get("d") or mark.get("transform"))
+            assert ends[0] == at, "the arrows don't join up"
+            to, push = ends[-1], self.currents.get(at)
+            move = subtract(to, at)
+            steer = subtract(subtract(move, speed), push or (0, 0))
+            assert steer in STEERS, f"too sharp a turn at {at}"
+            assert self.is_clear(at, to), f"aground between {at} and {to}"
+            log += [push, steer, move, to]
+            side ^= self.crosses_ray(at, to)
+            length += math.dist(at, to)
+            at, speed = to, move
+        assert (at, speed) == (self.dock, (0, 0)), "not at rest on the dock"
+        return log, side, length
+
+    def printed_log(self):
+        cells = [cell.text for cell in self.root.findall(".//*[@class='entry']")]
+        return [cell and tuple(map(int, cell[1:-1].replace("−", "-").split(","))) for cell in cells]
+
+
+def check(size, seed):
+    print(size, seed, flush=True)
+    arguments = ["--size", size, f"--seed={seed}"]
+    puzzle, key = Sheet(*arguments), Sheet(*arguments, "--key")
+    assert puzzle.chart() == key.chart()
+    assert puzzle.start not in puzzle.edges and puzzle.lighthouse in puzzle.edges
+
+    long_log, long_side, long_length = key.sail("solid")
+    short_log, short_side, short_length = key.sail("dashed")
+    long_turns, short_turns = len(long_log) // 4, len(short_log) // 4
+    assert key.printed_log() == long_log
+    assert puzzle.fewest_turns() == {long_side: long_turns, short_side: short_turns}
+    assert long_turns < short_turns and long_length > 1.149 * short_length
+
+    assert puzzle.number(r"done in (\d+) turns") == long_turns
+    assert key.number(r"long way around takes (\d+)") == long_turns
+    assert key.number(r"short way takes (\d+)") == short_turns
+
+    # A length is printed to a tenth, after each move is cut to a thousandth.
+    for pattern, length, turns in [
+        (r"course, ([\d.]+) squares", long_length, long_turns),
+        (r"only ([\d.]+) squares", short_length, short_turns),
+    ]:
+        assert abs(key.number(pattern) - length) <= 0.05 + 0.001 * turns
+
+
+if len(sys.argv) == 3:
+    cases = [(sys.argv[1], seed) for seed in range(int(sys.argv[2]))]
+else:
+    cases = [("small", seed) for seed in (-(2**63), -1, 0, 1, 2, 2**63 - 1)]
+    cases += [("medium", seed) for seed in range(4)] + [("large", seed) for seed in range(2)]
+for case in cases:
+    check(*case)
