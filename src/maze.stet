@@ -22,8 +22,7 @@ const min_detour_percent = 15
 // And it saves at least this many turns.
 const min_turns_saved = 2
 
-// How many starts to try in a sea before growing another.
-const starts_per_sea = 3
+const starts_to_compare = 8
 
 pub type Maze {
   pub readonly chart: Chart,
@@ -83,9 +82,11 @@ pub fn make(seed: Int, scale: Scale) -> Maze {
     var chart = bare
     currents.add(edit chart, scale.currents, edit rng)
     berths = chart.water().filter(point => is_berth(chart, point))
-    for start in rng.sample(berths, starts_per_sea) {
-      if best_maze(Survey(chart, lighthouse, start), berths, scale) is some(maze) { return maze }
-    }
+
+    // A start that's far out leaves room for a long course.
+    starts = rng.sample(berths, starts_to_compare)
+    start = starts.max_by(point => point.minus(lighthouse).squared()) else continue
+    if best_maze(Survey(chart, lighthouse, start), berths, scale) is some(maze) { return maze }
   }
 }
 
@@ -97,14 +98,15 @@ fn is_berth(chart: Chart, point: Vector) -> Bool {
 
 // Picks the dock at which the long way saves the most turns.
 fn best_maze(survey: Survey, docks: [Vector], scale: Scale) -> Maze? {
-  lines = shortest_lines(survey.chart, survey.lighthouse, survey.start)
   mazes = docks.filter_map(dock => Maze.of(survey, dock)).filter(maze => {
-    scale.min_turns <= maze.turns() <= scale.max_turns
-      and maze.meets_current()
-      and maze.looks_longer(lines)
+    scale.min_turns <= maze.turns() <= scale.max_turns and maze.meets_current()
   })
 
-  mazes.max_by(maze => maze.short_way_turns() - maze.turns())
+  if mazes.is_empty() { return none }  // Most surveys end here, and needn't be measured.
+  lines = shortest_lines(survey.chart, survey.lighthouse, survey.start)
+  mazes
+    .filter(maze => maze.looks_longer(lines))
+    .max_by(maze => maze.short_way_turns() - maze.turns())
 }
 
 fn Maze.meets_current(self) -> Bool { @long_way.any(point => @chart.currents.has(point)) }

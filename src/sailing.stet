@@ -1,13 +1,17 @@
 // The rules of sailing. A track lists where the boat is at the start and after each turn.
+import arrays
 import ./chart { Chart, stays_afloat }
 import ./grid { Vector }
 
 // Whether a boat whose last move was from `before` to `at` may go on to `to`.
 pub spec fn is_legal_move(chart: Chart, before: Vector, at: Vector, to: Vector) -> Bool {
+  keeps_momentum(chart, before, at, to) and stays_afloat(chart, at, to)
+}
+
+pub spec fn keeps_momentum(chart: Chart, before: Vector, at: Vector, to: Vector) -> Bool {
   push = chart.push(at)
   -1 <= (to.x - at.x) - (at.x - before.x) - push.x <= 1
     and -1 <= (to.y - at.y) - (at.y - before.y) - push.y <= 1
-    and stays_afloat(chart, at, to)
 }
 
 // Where the boat was a turn earlier. It starts at rest, as if it had been there all along.
@@ -31,12 +35,12 @@ pub spec fn is_course(chart: Chart, start: Vector, dock: Vector, track: [Vector]
     and point_before(track, track.size - 1) == dock
 }
 
-// Returns every point that the boat may move to next.
-pub fn next_points(chart: Chart, before: Vector, at: Vector) -> List<Vector> {
-  claim every to: Vector { result.has(to) == is_legal_move(chart, before, at, to) }
+// Returns the nine points that the boat can steer for next, whether or not land is in the way.
+pub fn next_points(chart: Chart, before: Vector, at: Vector) -> [Vector; 9] {
+  claim every to: Vector { result.has(to) == keeps_momentum(chart, before, at, to) }
 
   drift = at.plus(at.minus(before)).plus(chart.push(at))
-  steers.map(steer => drift.plus(steer)).filter(to => chart.is_clear(at, to))
+  arrays.map(steers, steer => drift.plus(steer))
 }
 
 // Holding steady is first, so that a search tries it before any turn of the wheel.

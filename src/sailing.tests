@@ -19,7 +19,8 @@ test "a current pushes only a move that starts on it" {
 }
 
 test "a boat that's too fast has nowhere to go" {
-  expect next_points(open_sea(), Vector(4, 4), Vector(7, 4)).is_empty()
+  points = next_points(open_sea(), Vector(4, 4), Vector(7, 4))
+  expect not points.any(to => open_sea().is_clear(Vector(7, 4), to))
 }
 
 test "the log splits each move into the last one, the push and the steering" {

@@ -127,7 +127,9 @@ fn explore(
   turns = visits[boat].turns + 1
   for to in next_points(chart, boat.before, boat.at) {
     next = Boat { before: boat.at, at: to, side: boat.side.after(lighthouse, boat.at, to) }
-    if not visits.has(next) {
+
+    // Looking for land is the slow part, so it comes last.
+    if not visits.has(next) and chart.is_clear(boat.at, to) {
       visits[next] = Visit { turns, previous: boat }
       found.push(next)
     }
