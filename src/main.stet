@@ -1,6 +1,6 @@
 import cli
 import io
-import ./maze { Scale }
+import ./maze { Maze, Scale }
 import ./sheet
 
 // Makes a sea maze for a boat that keeps its speed, and prints it as SVG.
@@ -8,20 +8,40 @@ data Options {
   seed: Int?,             // which maze to make (default: a new one)
   size: Scale = :medium,  // how big a sea
   key: Bool,              // print the answer key in place of the puzzle
-}
+  save: cli.File?,        // save both sheets in this folder, and print their names
+} where not key or save is none, "--save writes the key too, so leave out --key"
 
-Options is cli.Cli { size as "--size" }
+Options is cli.Cli { size as "--size", save as "--save FOLDER" }
 
 // A fresh seed is short enough to copy from a printed sheet.
 const fresh_seeds = 1_000_000
 
-fn main() -> u8 {
-  options = cli.read<Options>("sea-maze") catch e { return cli.report(e) }
+fn run(options: Options) {
   seed = options.seed else Random.below(fresh_seeds)
   made = maze.make(seed, options.size)
   name = "{options.size.name} sea, seed {seed}"
-  svg = if options.key { sheet.key(made, name) } else { sheet.puzzle(made, name) }
-  io.with_stdout(add => add(svg)) catch e { return io.report(1, "sea-maze: {e}") }
+  if options.save is some(folder) {
+    save_both(made, name, folder, "{options.size.name}-{seed}")
+  } else {
+    svg = if options.key { sheet.key(made, name) } else { sheet.puzzle(made, name) }
+    io.with_stdout(add => add(svg))
+  }
+}
+
+fn save_both(made: Maze, name: Str, folder: cli.File, stem: Str) {
+  io.make_folders(folder.path())
+  for (file, svg) in [
+    ("{stem}.svg", sheet.puzzle(made, name)),
+    ("{stem}-key.svg", sheet.key(made, name)),
+  ] {
+    io.save("{folder.path()}/{file}", svg)
+    Console.print("{folder.text().trim_suffix("/")}/{file}")
+  }
+}
+
+fn main() -> u8 {
+  options = cli.read<Options>("sea-maze") catch e { return cli.report(e) }
+  run(options) catch e { return io.report(1, "sea-maze: {e}") }
 
   0
 }

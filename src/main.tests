@@ -1,5 +1,5 @@
 // These tests run the real main on a simulated machine.
-import server/scenarios { run_command, start_command }
+import server/scenarios { CommandResult, read_file, run_command, start_command, write_file }
 
 fn with_tool(scene: fn()) { scenarios.run(main, autostart: false, scene) }
 
@@ -14,13 +14,34 @@ test "it prints the maze for a seed" with scenarios {
 test "--key prints the same maze's key" with scenarios {
   with_tool(() => {
     expect run_command("--size small --seed 3 --key")
-      == scenarios.CommandResult { stdout: sheet.key(maze.make(3, :small), "small sea, seed 3") }
+      == CommandResult { stdout: sheet.key(maze.make(3, :small), "small sea, seed 3") }
+  })
+}
+
+test "--save writes the puzzle and its key, in a folder that it makes" with scenarios {
+  with_tool(() => {
+    made = maze.make(3, :small)
+    expect run_command("--size small --seed 3 --save out")
+      == CommandResult { stdout: "out/small-3.svg\nout/small-3-key.svg\n" }
+    expect read_file("out/small-3.svg") == sheet.puzzle(made, "small sea, seed 3")
+    expect read_file("out/small-3-key.svg") == sheet.key(made, "small sea, seed 3")
+  })
+}
+
+test "a save that fails says so, and harms nothing" with scenarios {
+  with_tool(() => {
+    write_file("out", "not a folder")
+    failed = run_command("--size small --seed 3 --save out")
+    expect failed.exit_code == 1 and failed.stdout == "" and failed.stderr.contains("out")
+    expect read_file("out") == "not a folder"
   })
 }
 
 test "a wrong option makes no maze" with scenarios {
   with_tool(() => {
-    refused = run_command(each("--size huge", "--seed x", "--seed 9223372036854775808", "extra"))
+    refused = run_command(
+      each("--size huge", "--seed x", "--seed 9223372036854775808", "extra", "--key --save out")
+    )
     expect refused.exit_code == 2 and refused.stdout == "" and refused.stderr != ""
   })
 }

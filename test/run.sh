@@ -12,3 +12,7 @@ code=0
 [ "$code" = 2 ]
 [ ! -s out ]
 grep -q 'small, medium, large' err
+
+"$PROGRAM" --size small --seed "$seed" --save class/week-1
+cmp fresh.svg "class/week-1/small-$seed.svg"
+"$PROGRAM" --size small --seed "$seed" --key | cmp - "class/week-1/small-$seed-key.svg"
