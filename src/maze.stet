@@ -70,7 +70,15 @@ fn Maze.of(survey: Survey, dock: Vector) -> Maze? {
 
 fn is_detour(long: Int, short: Int) -> Bool { long * 100 >= short * (100 + min_detour_percent) }
 
-pub fn Maze.turns(self) -> Int { @long_way.size - 1 }
+// The number that's printed on the puzzle.
+pub fn Maze.turns(self) -> Int {
+  claim is_course(@chart, @start, @dock, @long_way) and @long_way.size == result + 1
+  claim every rival: List<Vector> {
+    if is_course(@chart, @start, @dock, rival) { rival.size - 1 >= result }
+  }
+
+  @long_way.size - 1
+}
 
 pub fn Maze.short_way_turns(self) -> Int { @short_way.size - 1 }
 

@@ -125,7 +125,12 @@ fn explore(
   }
 
   turns = visits[boat].turns + 1
-  for to in next_points(chart, boat.before, boat.at) {
+  points = next_points(chart, boat.before, boat.at)
+  for done, to in points {
+    invariant every each: Boat {
+      if is_step(chart, lighthouse, boat, each) { visits.has(each) or points[done..].has(each.at) }
+    }
+
     next = Boat { before: boat.at, at: to, side: boat.side.after(lighthouse, boat.at, to) }
 
     // Looking for land is the slow part, so it comes last.
