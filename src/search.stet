@@ -202,6 +202,5 @@ proof fn no_track_is_missed(survey: Survey, track: [Vector], boat: Boat) {
     }
 
     no_track_is_missed(survey, earlier, previous)
-    prove is_step(survey.chart, survey.lighthouse, previous, boat)
   }
 }
