@@ -22,3 +22,10 @@
 ## Other rules
 - Land surrounds every sea, so a boat can't leave the chart.
 - There is no speed limit.
+- Land is whole squares and half squares, and its shore counts as land.
+- A current pushes one square across, one up or down, or both. The answer is pushed at least once.
+- The start and the dock are beside a shore, and not on or next to a current.
+- If several courses tie for the fewest turns, the key shows one of them.
+- A seed is any 64-bit whole number. A fresh one is below a million.
+- `--save` makes its folder if need be, and writes SIZE-SEED.svg and SIZE-SEED-key.svg there,
+  replacing any files with those names. It can't be combined with `--key`.
