@@ -2,7 +2,7 @@
 
 ## Open questions about the spec
 - **Does stopping take a turn?** Here it does. "At rest" means that the last move is (0, 0), made
-  on the dock, and that move is counted. Both sheets say so.
+  on the dock, and that move is counted. The puzzle's rules say so.
 - **When does a current push?** Here, when a move starts on a marked point. The push becomes part
   of the move, so the next turn repeats it. Passing over a current does nothing.
 - **What is a speed?** A move's length is seldom a whole number, so here a speed is a pair: squares

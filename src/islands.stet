@@ -1,6 +1,5 @@
 // Grows islands from scattered seeds, a point at a time. Each pair of islands keeps its own
 // distance apart, so the water that's left is a web of channels, some wide and some tight.
-import arrays
 import random { Rng }
 import ./chart { Chart }
 import ./grid { Vector, rectangle, zero }
@@ -127,13 +126,16 @@ fn body_of_water(chart: Chart, first: Vector) -> Set<Vector> {
   body
 }
 
+fn Growth.is_land(self, x: Int, y: Int) -> Bool { @owners.has(Vector(x, y)) }
+
 fn Growth.chart(self) -> Chart {
   rows = List.filled_by(@height, y => List.filled_by(@width, x => {
-    is_land = arrays.map(
-      [Vector(x, y), Vector(x + 1, y), Vector(x, y + 1), Vector(x + 1, y + 1)],
-      point => @owners.has(point),
+    tile_with_corners(
+      @is_land(x, y),
+      @is_land(x + 1, y),
+      @is_land(x, y + 1),
+      @is_land(x + 1, y + 1),
     )
-    tile_with_corners(is_land[0], is_land[1], is_land[2], is_land[3])
   }))
 
   Chart { width: @width, height: @height, rows }

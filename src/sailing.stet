@@ -1,5 +1,4 @@
 // The rules of sailing. A track lists where the boat is at the start and after each turn.
-import arrays
 import ./chart { Chart, stays_afloat }
 import ./grid { Vector }
 
@@ -40,7 +39,9 @@ pub fn next_points(chart: Chart, before: Vector, at: Vector) -> [Vector; 9] {
   claim every to: Vector { result.has(to) == keeps_momentum(chart, before, at, to) }
 
   drift = at.plus(at.minus(before)).plus(chart.push(at))
-  arrays.map(steers, steer => drift.plus(steer))
+  var points = [drift; 9]
+  for i, steer in steers { points[i] = drift.plus(steer) }
+  points
 }
 
 // Holding steady is first, so that a search tries it before any turn of the wheel.
