@@ -21,8 +21,8 @@ that can be done the short way.
 | `--size` | Squares | Turns |
 |-|-|-|
 | `small` | 22 × 18 | 10 to 16 |
-| `medium`, the default | 29 × 24 | 14 to 22 |
-| `large` | 37 × 30 | 18 to 28 |
+| `medium`, the default | 29 × 24 | 15 to 22 |
+| `large` | 37 × 30 | 20 to 28 |
 
 Each sheet shows its size and seed, which make the same maze again. A large maze takes a second or
 a few, and the others much less. The exit code is 2 for a wrong option, and 1 if writing fails.

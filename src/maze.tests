@@ -2,6 +2,18 @@ import ./grid
 import ./sketch { sketch }
 import ./sailing
 
+const readme: [u8] = embed "../README.md"
+
+test "the README gives each size's squares and turns" {
+  scale = each(Scale.all)
+  expect readme.split('\n').any(row => {
+    row.starts_with("| `{scale.name}`")
+      and row.ends_with(
+        "| {scale.width} × {scale.height} | {scale.min_turns} to {scale.max_turns} |"
+      )
+  })
+}
+
 test "a maze has a fair number of turns, and the answer meets a current" {
   set_time_limit(120s)
   scale = each(Scale.all)
