@@ -7,6 +7,7 @@ crossing lines, and tells the lighthouse's sides apart by a ray that runs east.
 With no arguments it tries a few seeds. `sail_the_sheets.py SIZE COUNT` tries COUNT of one size.
 """
 import functools
+import heapq
 import math
 import os
 import re
@@ -17,6 +18,7 @@ from collections import defaultdict
 
 UNIT = 20
 STEERS = [(x, y) for x in (-1, 0, 1) for y in (-1, 0, 1)]
+LEGS = [(x, y) for x in range(-3, 4) for y in range(-3, 4) if math.gcd(x, y) == 1]
 
 
 def add(a, b):
@@ -47,6 +49,11 @@ def segments_meet(a, b, c, d):
         and turning(a, b, c) * turning(a, b, d) <= 0
         and turning(c, d, a) * turning(c, d, b) <= 0
     )
+
+
+def beyond(a, b):
+    """Returns the point that's a hair past b, as seen from a."""
+    return (b[0] + (b[0] - a[0]) / 1000, b[1] + (b[1] - a[1]) / 1000)
 
 
 class Sheet:
@@ -108,6 +115,40 @@ class Sheet:
             fewest.update({side: turns for side in (False, True) if (self.dock, (0, 0), side) in wave})
         return fewest
 
+    def shortest(self, points_after):
+        """Returns the length of the shortest line to the dock on each side of the lighthouse."""
+        leads, lengths = [(0, self.start, False)], {}
+        while leads:
+            length, at, side = heapq.heappop(leads)
+            if (at, side) not in lengths:
+                lengths[at, side] = length
+                for to in points_after(at):
+                    lead = (length + math.dist(at, to), to, side ^ self.crosses_ray(at, to))
+                    heapq.heappush(leads, lead)
+        return {side: lengths[self.dock, side] for side in (False, True)}
+
+    def grid_lines(self):
+        """Measures each side in legs that end where grid lines cross."""
+        return self.shortest(
+            lambda at: [add(at, leg) for leg in LEGS if self.is_clear(at, add(at, leg))]
+        )
+
+    def taut_strings(self):
+        """Measures each side with a string, which is pulled tight around the headlands."""
+        edges = {(a, b) for a in self.edges for b in self.edges[a]}
+        shore = [(a, b) for a, b in edges if (b, a) not in edges]
+        pegs = [self.start, self.dock]
+        for a, tip in shore:
+            for b in self.edges[tip]:
+                if (b, tip) not in edges and turning(a, tip, b) < 0:
+                    pegs.append(beyond(a, beyond(b, tip)))
+
+        @functools.cache
+        def pegs_in_sight(at):
+            return [to for to in pegs if not any(segments_meet(at, to, *edge) for edge in shore)]
+
+        return self.shortest(pegs_in_sight)
+
     def sail(self, pen):
         """Follows the arrows of one pen by the rules. Returns the log, the side and the length."""
         at, speed, side, log, length = self.start, (0, 0), False, [], 0
@@ -144,6 +185,11 @@ def check(size, seed):
     assert key.printed_log() == long_log
     assert puzzle.fewest_turns() == {long_side: long_turns, short_side: short_turns}
     assert long_turns < short_turns and long_length > 1.149 * short_length
+
+    # The long way's channel is longer too, so the answer isn't just a course that swings wide.
+    lines, strings = puzzle.grid_lines(), puzzle.taut_strings()
+    assert lines[long_side] > 1.149 * lines[short_side], lines
+    assert strings[long_side] > strings[short_side], strings
 
     assert puzzle.number(r"done in (\d+) turns") == long_turns
     assert key.number(r"long way around takes (\d+)") == long_turns
