@@ -102,8 +102,8 @@ fn graph_paper(chart: Chart, border: Int) -> Html {
   }
 
   """
-    <path d="{light}" stroke="#35658a" stroke-opacity="0.33" stroke-width="0.5"/>
-    <path d="{heavy}" stroke="#35658a" stroke-opacity="0.45" stroke-width="0.9"/>
+    <path class="grid" d="{light}" stroke="#35658a" stroke-opacity="0.33" stroke-width="0.5"/>
+    <path class="grid" d="{heavy}" stroke="#35658a" stroke-opacity="0.45" stroke-width="0.9"/>
     """
 }
 
@@ -117,7 +117,7 @@ fn axes(chart: Chart) -> Html {
     labels.push("<text x='{-unit - 9}' y='{3 - y * unit}'>{y}</text>")
   }
 
-  "<g font-size='9' text-anchor='middle' fill='{ink}'>{labels}</g>"
+  "<g id='axes' font-size='9' text-anchor='middle' fill='{ink}'>{labels}</g>"
 }
 
 // Plants trees on a third of the squares that are well inland, but not in the clearing.

@@ -162,7 +162,7 @@ fn fitted_chart(maze: Maze, courses: Html) -> Html {
   // There's a square of land on each side, and the axis takes up one more.
   scale = (F64(text_width) / F64((maze.chart.width + 3) * unit)).to_fixed(4)
   """
-    <g transform="translate({margin},{chart_top}) scale({scale}) translate({2 * unit},{(maze.chart.height + 1) * unit})">
+    <g id="sea" transform="translate({margin},{chart_top}) scale({scale}) translate({2 * unit},{(maze.chart.height + 1) * unit})">
     {picture.sea(maze.chart, maze.lighthouse)}
     {courses}
     {picture.boat(maze.start)}

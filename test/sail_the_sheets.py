@@ -1,8 +1,9 @@
 #!/usr/bin/env python3
 """Plays mazes from nothing but their printed sheets, as a very patient student would.
 
-It shares no code or method with the program: it reads the land from the SVG, tests each move by
-crossing lines, and tells the lighthouse's sides apart by a ray that runs east.
+It shares no code or method with the program: it reads the land from the SVG, takes every position
+from the printed axes, tests each move by crossing lines, and tells the lighthouse's sides apart by
+a ray that runs east.
 
 With no arguments it tries a few seeds. `sail_the_sheets.py SIZE COUNT` tries COUNT of one size.
 """
@@ -13,10 +14,10 @@ import os
 import re
 import subprocess
 import sys
-import xml.etree.ElementTree as ElementTree
 from collections import defaultdict
 
-UNIT = 20
+import svg
+
 STEERS = [(x, y) for x in (-1, 0, 1) for y in (-1, 0, 1)]
 LEGS = [(x, y) for x in range(-3, 4) for y in range(-3, 4) if math.gcd(x, y) == 1]
 
@@ -27,13 +28,6 @@ def add(a, b):
 
 def subtract(a, b):
     return (a[0] - b[0], a[1] - b[1])
-
-
-def points(text):
-    """Reads SVG coordinates, which all have to be where grid lines cross."""
-    pairs = [(float(x) / UNIT, -float(y) / UNIT) for x, y in re.findall(r"([-\d.]+),([-\d.]+)", text)]
-    assert all(x.is_integer() and y.is_integer() for x, y in pairs), text
-    return [(int(x), int(y)) for x, y in pairs]
 
 
 def turning(a, b, c):
@@ -56,27 +50,59 @@ def beyond(a, b):
     return (b[0] + (b[0] - a[0]) / 1000, b[1] + (b[1] - a[1]) / 1000)
 
 
+class Paper:
+    """Squared paper, whose lines are counted from the west and the south."""
+
+    def __init__(self, marks):
+        lines = [piece for mark in marks for piece in mark.pieces]
+        self.xs = sorted(a[0] for a, b in lines if a[0] == b[0])
+        self.ys = sorted((a[1] for a, b in lines if a[1] == b[1]), reverse=True)
+        self.side = self.xs[1] - self.xs[0]
+        self.width, self.height = len(self.xs) - 1, len(self.ys) - 1
+        assert len(self.xs) + len(self.ys) == len(lines), "a grid line slants"
+        assert [self.point((x, self.ys[0]))[0] for x in self.xs] == list(range(self.width + 1))
+        assert [self.point((self.xs[0], y))[1] for y in self.ys] == list(range(self.height + 1))
+
+    def position(self, spot):
+        """Says where a spot on the page is, in squares east and north."""
+        return ((spot[0] - self.xs[0]) / self.side, (self.ys[0] - spot[1]) / self.side)
+
+    def point(self, spot):
+        """The same, for a spot that has to be where grid lines cross."""
+        position = self.position(spot)
+        point = (round(position[0]), round(position[1]))
+        assert math.dist(position, point) < 1e-6, f"{position} is off the grid"
+        return point
+
+
 class Sheet:
     def __init__(self, *arguments):
-        svg = subprocess.run([os.environ["PROGRAM"], *arguments], check=True, capture_output=True)
-        self.root = ElementTree.fromstring(svg.stdout)
-        self.text = " ".join(self.root.itertext())
+        run = subprocess.run([os.environ["PROGRAM"], *arguments], check=True, capture_output=True)
+        self.marks = svg.marks(run.stdout)
+        self.text = " ".join(mark.text for mark in self.marks if mark.tag == "text")
+        self.paper = Paper(self.find("sea", "grid"))
         self.start, self.dock, self.lighthouse = (
-            points(self.root.find(f".//*[@class='{name}']").get("transform"))[0]
-            for name in ("boat", "dock", "lighthouse")
+            self.paper.point(self.find(name)[0].origin) for name in ("boat", "dock", "lighthouse")
         )
 
         self.edges = defaultdict(list)  # The edges of the land that start at each point.
-        for shape in self.root.find(".//*[@id='land']").get("d").split("Z"):
-            corners = points(shape)
+        for corners in self.shapes("land"):
             for i, corner in enumerate(corners):
                 self.edges[corner].append(corners[i - 1])
 
         self.currents = {}
-        for arrow in self.root.find(".//*[@id='currents']"):
-            transform = arrow.get("transform")
+        for arrow in self.find("currents"):
+            transform = arrow.style["transform"]
             angle = math.radians(int(re.search(r"rotate\((.*)\)", transform)[1]))
-            self.currents[points(transform)[0]] = (round(math.cos(angle)), -round(math.sin(angle)))
+            push = (round(math.cos(angle)), -round(math.sin(angle)))
+            self.currents[self.paper.point(arrow.origin)] = push
+
+    def find(self, *names):
+        return [mark for mark in self.marks if mark.names >= set(names)]
+
+    def shapes(self, name):
+        pieces = [piece for mark in self.find(name) for piece in mark.pieces]
+        return [[self.paper.point(spot) for spot in piece] for piece in pieces]
 
     def chart(self):
         return (self.start, self.dock, self.lighthouse, dict(self.edges), self.currents)
@@ -152,8 +178,8 @@ class Sheet:
     def sail(self, pen):
         """Follows the arrows of one pen by the rules. Returns the log, the side and the length."""
         at, speed, side, log, length = self.start, (0, 0), False, [], 0
-        for mark in self.root.findall(f".//*[@class='{pen}']"):
-            ends = points(mark.get("d") or mark.get("transform"))
+        for mark in self.find(pen):
+            ends = [self.paper.point(spot) for spot in mark.points]
             assert ends[0] == at, "the arrows don't join up"
             to, push = ends[-1], self.currents.get(at)
             move = subtract(to, at)
@@ -168,8 +194,18 @@ class Sheet:
         return log, side, length
 
     def printed_log(self):
-        cells = [cell.text for cell in self.root.findall(".//*[@class='entry']")]
+        cells = [cell.text or None for cell in self.find("entry")]
         return [cell and tuple(map(int, cell[1:-1].replace("−", "-").split(","))) for cell in cells]
+
+
+def check_axes(sheet):
+    """Each grid line has its own number, outside the chart and in line with it."""
+    labels = [(mark.text, *sheet.paper.position(mark.points[0])) for mark in sheet.find("axes")]
+    along = [(text, round(x, 1)) for text, x, y in labels if y < -1]
+    up = [(text, round(y, 1)) for text, x, y in labels if x < -1]
+    assert along == [(str(x), x) for x in range(sheet.paper.width + 1)], along
+    assert up == [(str(y), y) for y in range(sheet.paper.height + 1)], up
+    assert all(mark.style["text-anchor"] == "middle" for mark in sheet.find("axes"))
 
 
 def check(size, seed):
@@ -177,6 +213,8 @@ def check(size, seed):
     arguments = ["--size", size, f"--seed={seed}"]
     puzzle, key = Sheet(*arguments), Sheet(*arguments, "--key")
     assert puzzle.chart() == key.chart()
+    for sheet in (puzzle, key):
+        check_axes(sheet)
     assert puzzle.start not in puzzle.edges and puzzle.lighthouse in puzzle.edges
 
     long_log, long_side, long_length = key.sail("solid")

@@ -1,0 +1,98 @@
+"""Reads an SVG page as a list of marks, each where it would be printed."""
+import math
+import re
+import xml.etree.ElementTree as ElementTree
+
+NUMBER = r"-?[\d.]+"
+
+
+def numbers(text):
+    return [float(number) for number in re.findall(NUMBER, text)]
+
+
+def transformed(point, transform):
+    x, y = point
+    for kind, arguments in reversed(re.findall(r"(\w+)\((.*?)\)", transform)):
+        match kind, numbers(arguments):
+            case "translate", [right, down]:
+                x, y = x + right, y + down
+            case "scale", [factor]:
+                x, y = x * factor, y * factor
+            case "rotate", [degrees]:
+                cos, sin = math.cos(math.radians(degrees)), math.sin(math.radians(degrees))
+                x, y = x * cos - y * sin, x * sin + y * cos
+            case _:
+                raise ValueError(f"can't follow {transform}")
+    return (x, y)
+
+
+def subpaths(path):
+    """Returns the corners of each piece of a path. A curve counts as a line between its ends."""
+    pieces, x, y = [], 0, 0
+    for command, arguments in re.findall(r"([A-Za-z])([^A-Za-z]*)", path):
+        values = numbers(arguments)
+        match command:
+            case "M" | "L":
+                x, y = values
+            case "m" | "l" | "q" | "t":
+                x, y = x + values[-2], y + values[-1]
+            case "h":
+                x += values[0]
+            case "v":
+                y += values[0]
+            case "V":
+                y = values[0]
+            case "Z" | "z":
+                x, y = pieces[-1][0]
+                continue
+            case _:
+                raise ValueError(f"can't follow {command}")
+        if command in "Mm":
+            pieces.append([])
+        pieces[-1].append((x, y))
+    return [piece for piece in pieces if len(piece) > 1]
+
+
+class Mark:
+    """A path, a circle, a rectangle or a text, with all that it inherits from its groups."""
+
+    def __init__(self, lineage):
+        self.tag, self.text = lineage[-1].tag.split("}")[1], lineage[-1].text or ""
+        self.style = {name: value for each in lineage for name, value in each.attrib.items()}
+        self.names = {each.get(name) for each in lineage for name in ("id", "class")}
+        transform = " ".join(each.get("transform", "") for each in lineage)
+
+        def number(name):
+            return float(self.style.get(name, 0))
+
+        if self.tag == "path":
+            pieces = subpaths(self.style["d"])
+        elif self.tag == "rect":
+            x, y = number("x"), number("y")
+            pieces = [[(x, y), (x + number("width"), y + number("height"))]]
+        elif self.tag == "circle":
+            pieces = [[(number("cx"), number("cy"))]]
+        else:
+            # A digit's middle is about a third of the font's size above its baseline.
+            pieces = [[(number("x"), number("y") - number("font-size") / 3)]]
+        self.pieces = [[transformed(point, transform) for point in piece] for piece in pieces]
+        self.points = [point for piece in self.pieces for point in piece]
+        self.origin = transformed((0, 0), transform)
+
+
+def marks(source):
+    """Returns a page's marks in the order that they're painted."""
+
+    def below(lineage):
+        for child in lineage[-1]:
+            tag = child.tag.split("}")[1]
+            if tag == "g":
+                yield from below(lineage + [child])
+            elif tag not in ("title", "clipPath"):
+                yield Mark(lineage + [child])
+
+    return list(below([ElementTree.fromstring(source)]))
+
+
+def middle(points):
+    return tuple(sum(point[i] for point in points) / len(points) for i in (0, 1))
