@@ -18,7 +18,7 @@ pub fn turn_numbers(track: [Vector]) -> Html {
   }
 
   """
-    <g font-size="10" font-weight="bold" text-anchor="middle" fill="{Pen.solid.color}" stroke="#fff" stroke-width="2.6" stroke-linejoin="round" paint-order="stroke">{numbers}</g>
+    <g id="turns" font-size="10" font-weight="bold" text-anchor="middle" fill="{Pen.solid.color}" stroke="#fff" stroke-width="2.6" stroke-linejoin="round" paint-order="stroke">{numbers}</g>
     """
 }
 

@@ -162,7 +162,7 @@ pub table Pen | color: Str | width: F64 | dashes: Str {
 pub fn arrow(from: Vector, to: Vector, pen: Pen, setback: Int = 0) -> Html {
   """
     <path class="{pen.name}" d="{segment(from, to)}" stroke="{pen.color}" stroke-width="{pen.width}" stroke-dasharray="{pen.dashes}"/>
-    <path transform="{facing(to, to.minus(from))}" d="M{-setback},0l-8.5,-3.6l1.5,3.6l-1.5,3.6z" fill="{pen.color}"/>
+    <path class="{pen.name}-head" transform="{facing(to, to.minus(from))}" d="M{-setback},0l-8.5,-3.6l1.5,3.6l-1.5,3.6z" fill="{pen.color}"/>
 
     """
 }

@@ -17,3 +17,9 @@ test "a current's arrow points the way that it pushes" {
   expect current_arrow(Vector(2, 3), Vector(0, 1)).text().contains("translate(40,-60) rotate(-90)")
   expect current_arrow(zero, Vector(-1, -1)).text().contains("rotate(135)")
 }
+
+test "a turn at rest in open water gets a small ring, and the last one goes around the dock" {
+  drawn = course([zero, Vector(1, 0), Vector(1, 0), Vector(2, 0), Vector(2, 0)], :solid)
+  expect drawn[1].text().contains(`transform="translate(20,0)" r="4"`)
+  expect drawn[3].text().contains(`transform="translate(40,0)" r="12"`)
+}

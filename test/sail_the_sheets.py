@@ -45,6 +45,11 @@ def segments_meet(a, b, c, d):
     )
 
 
+def is_along(a, b):
+    """Whether two vectors point the same way, to within a degree."""
+    return a[0] * b[0] + a[1] * b[1] > math.cos(math.radians(1)) * math.hypot(*a) * math.hypot(*b)
+
+
 def beyond(a, b):
     """Returns the point that's a hair past b, as seen from a."""
     return (b[0] + (b[0] - a[0]) / 1000, b[1] + (b[1] - a[1]) / 1000)
@@ -74,6 +79,21 @@ class Paper:
         assert math.dist(position, point) < 1e-6, f"{position} is off the grid"
         return point
 
+    def arrow(self, mark):
+        """Returns where an arrow's tip is, and the vector from its back to there."""
+        back, tip = map(self.position, svg.arrow(mark.points))
+        return tip, subtract(tip, back)
+
+    def currents(self, arrows):
+        """Returns the push at each point that has a blue arrow on it."""
+        pushes = {}
+        for mark in arrows:
+            at = self.point(mark.origin)
+            tip, heading = self.arrow(mark)
+            assert math.dist(at, tip) < 0.5 and svg.hue(mark.style["fill"]) == "blue"
+            [pushes[at]] = [push for push in STEERS if is_along(heading, push)]
+        return pushes
+
 
 class Sheet:
     def __init__(self, *arguments):
@@ -90,12 +110,7 @@ class Sheet:
             for i, corner in enumerate(corners):
                 self.edges[corner].append(corners[i - 1])
 
-        self.currents = {}
-        for arrow in self.find("currents"):
-            transform = arrow.style["transform"]
-            angle = math.radians(int(re.search(r"rotate\((.*)\)", transform)[1]))
-            push = (round(math.cos(angle)), -round(math.sin(angle)))
-            self.currents[self.paper.point(arrow.origin)] = push
+        self.currents = self.paper.currents(self.find("currents"))
 
     def find(self, *names):
         return [mark for mark in self.marks if mark.names >= set(names)]
@@ -208,6 +223,33 @@ def check_axes(sheet):
     assert all(mark.style["text-anchor"] == "middle" for mark in sheet.find("axes"))
 
 
+def check_arrows(key, pen):
+    """Each move has a head at its far end that points onward, and a turn at rest has a ring."""
+    moves = key.shapes(pen)
+    assert [mark.tag == "circle" for mark in key.find(pen)] == [len(set(m)) == 1 for m in moves]
+    arrows = [move for move in moves if len(move) > 1]
+    for (at, to), head in zip(arrows, key.find(f"{pen}-head"), strict=True):
+        tip, heading = key.paper.arrow(head)
+        assert is_along(heading, subtract(to, at)), f"the head at {to} points the wrong way"
+
+        # A head stops short of the boat and the dock, which would hide it.
+        gap = math.dist(tip, to)
+        assert 0.4 < gap < 0.5 if to in (key.start, key.dock) else gap < 0.01
+        assert math.isclose(math.dist(at, tip) + gap, math.dist(at, to), abs_tol=0.001)
+
+    # The key's notes tell the two courses apart as "solid red" and "dashed".
+    for mark in key.find(pen):
+        assert (mark.style["stroke-dasharray"] == "none") == (pen == "solid")
+        assert (svg.hue(mark.style["stroke"]) == "red") == (pen == "solid")
+
+
+def check_turn_numbers(key):
+    """Each move of the answer has its turn's number beside it."""
+    for turn, (move, label) in enumerate(zip(key.shapes("solid"), key.find("turns"), strict=True)):
+        gap = math.dist(key.paper.position(label.points[0]), svg.middle(move))
+        assert label.text == str(turn + 1) and gap < (1.1 if len(move) == 1 else 0.6)
+
+
 def check(size, seed):
     print(size, seed, flush=True)
     arguments = ["--size", size, f"--seed={seed}"]
@@ -216,6 +258,10 @@ def check(size, seed):
     for sheet in (puzzle, key):
         check_axes(sheet)
     assert puzzle.start not in puzzle.edges and puzzle.lighthouse in puzzle.edges
+
+    check_arrows(key, "solid")
+    check_arrows(key, "dashed")
+    check_turn_numbers(key)
 
     long_log, long_side, long_length = key.sail("solid")
     short_log, short_side, short_length = key.sail("dashed")

@@ -96,3 +96,23 @@ def marks(source):
 
 def middle(points):
     return tuple(sum(point[i] for point in points) / len(points) for i in (0, 1))
+
+
+def arrow(corners):
+    """Returns the back and the tip of an arrow's outline, going by its shape alone.
+
+    The tip is the only corner that has its two farthest corners equally far away.
+    """
+    found = []
+    for tip in corners:
+        a, b = sorted(corners, key=lambda corner: math.dist(corner, tip))[-2:]
+        if math.isclose(math.dist(a, tip), math.dist(b, tip)):
+            found.append((middle([a, b]), tip))
+    assert len(found) == 1, f"{corners} isn't an arrow"
+    return found[0]
+
+
+def hue(color):
+    """Names a color such as #c8261b, if one of its parts is much stronger than the others."""
+    parts = sorted(zip(bytes.fromhex(color[1:]), ("red", "green", "blue")))
+    return parts[2][1] if parts[2][0] > 1.5 * parts[1][0] else None
