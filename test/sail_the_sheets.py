@@ -30,6 +30,11 @@ def subtract(a, b):
     return (a[0] - b[0], a[1] - b[1])
 
 
+def pair(text):
+    x, y = re.fullmatch(r"\((−?\d+), (−?\d+)\)", text).groups()
+    return (int(x.replace("−", "-")), int(y.replace("−", "-")))
+
+
 def turning(a, b, c):
     return (b[0] - a[0]) * (c[1] - a[1]) - (b[1] - a[1]) * (c[0] - a[0])
 
@@ -125,6 +130,9 @@ class Sheet:
     def number(self, pattern):
         return float(re.search(pattern, self.text)[1])
 
+    def pair(self, before):
+        return pair(re.search(before + r" (\(.*?\))", self.text)[1])
+
     @functools.cache
     def is_clear(self, a, b):
         return not any(
@@ -201,7 +209,7 @@ class Sheet:
             steer = subtract(subtract(move, speed), push or (0, 0))
             assert steer in STEERS, f"too sharp a turn at {at}"
             assert self.is_clear(at, to), f"aground between {at} and {to}"
-            log += [push, steer, move, to]
+            log.append({"Current": push, "Steering": steer, "Speed": move, "Position": to})
             side ^= self.crosses_ray(at, to)
             length += math.dist(at, to)
             at, speed = to, move
@@ -209,8 +217,23 @@ class Sheet:
         return log, side, length
 
     def printed_log(self):
-        cells = [cell.text or None for cell in self.find("entry")]
-        return [cell and tuple(map(int, cell[1:-1].replace("−", "-").split(","))) for cell in cells]
+        """Reads each turn's column by the number above it, and each entry by its row's heading."""
+        marks, cells = self.find("log"), {}
+        for box in marks:
+            if box.tag == "rect":
+                [cells[box.points[0]]] = [m.text for m in marks if m.tag == "text" and box.holds(m)]
+
+        west = min(x for x, _ in cells)
+        columns = []
+        for x, y in sorted(cells, key=lambda corner: corner[::-1]):
+            heading, text = cells[west, y], cells[x, y]
+            if x != west and heading == "Turn":
+                assert text == str(len(columns) + 1)
+                columns.append((x, {}))
+            elif x != west:
+                column = next(column for above, column in reversed(columns) if above == x)
+                column[heading] = pair(text) if text else None
+        return [column for _, column in columns]
 
 
 def check_axes(sheet):
@@ -257,6 +280,7 @@ def check(size, seed):
     assert puzzle.chart() == key.chart()
     for sheet in (puzzle, key):
         check_axes(sheet)
+        assert f"{size} sea, seed {seed}" in (mark.text for mark in sheet.marks)
     assert puzzle.start not in puzzle.edges and puzzle.lighthouse in puzzle.edges
 
     check_arrows(key, "solid")
@@ -265,8 +289,11 @@ def check(size, seed):
 
     long_log, long_side, long_length = key.sail("solid")
     short_log, short_side, short_length = key.sail("dashed")
-    long_turns, short_turns = len(long_log) // 4, len(short_log) // 4
+    long_turns, short_turns = len(long_log), len(short_log)
     assert key.printed_log() == long_log
+    blank_log = puzzle.printed_log()
+    assert len(blank_log) > long_turns
+    assert all(column == {"Speed": None, "Position": None} for column in blank_log)
     assert puzzle.fewest_turns() == {long_side: long_turns, short_side: short_turns}
     assert long_turns < short_turns and long_length > 1.149 * short_length
 
@@ -278,6 +305,7 @@ def check(size, seed):
     assert puzzle.number(r"done in (\d+) turns") == long_turns
     assert key.number(r"long way around takes (\d+)") == long_turns
     assert key.number(r"short way takes (\d+)") == short_turns
+    assert key.pair("The boat starts at") == key.start and key.pair("with speed") == (0, 0)
 
     # A length is printed to a tenth, after each move is cut to a thousandth.
     for pattern, length, turns in [

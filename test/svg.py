@@ -79,6 +79,12 @@ class Mark:
         self.points = [point for piece in self.pieces for point in piece]
         self.origin = transformed((0, 0), transform)
 
+    def holds(self, other):
+        """Whether all of another mark is inside the rectangle around this one."""
+        xs, ys = zip(*self.points)
+        west, east, top, bottom = min(xs), max(xs), min(ys), max(ys)
+        return all(west <= x <= east and top <= y <= bottom for x, y in other.points)
+
 
 def marks(source):
     """Returns a page's marks in the order that they're painted."""
