@@ -21,15 +21,15 @@ pub fn sea(chart: Chart, lighthouse_point: Vector) -> Html {
   frame = frame_path(chart)
   """
     <clipPath id="inland"><path d="{land}"/></clipPath>
-    <path d="{frame}" fill="#f3fafd"/>
+    <path id="water" d="{frame}" fill="#f3fafd"/>
     <path d="{shore}" fill="none" stroke="#dceff8" stroke-width="14" stroke-linecap="round"/>
     {current_tint(chart)}
     <path id="land" d="{land}" fill="#b5d398"/>
     <path d="{shore}" clip-path="url(#inland)" fill="none" stroke="#f0dfa8" stroke-width="11" stroke-linecap="round"/>
     {graph_paper(chart, 1)}
     {woods(chart, lighthouse_point)}
-    <path d="{shore}" fill="none" stroke="#6b5a36" stroke-width="1.3" stroke-linecap="round"/>
-    <g id="currents">{chart.currents.map((point, push) => current_arrow(point, push))}</g>
+    <path id="shore" d="{shore}" fill="none" stroke="#6b5a36" stroke-width="1.3" stroke-linecap="round"/>
+    <g class="currents">{chart.currents.map((point, push) => current_arrow(point, push))}</g>
     <path d="{frame}" fill="none" stroke="{ink}" stroke-width="1.6"/>
     {lighthouse(lighthouse_point)}
     {axes(chart)}
@@ -138,7 +138,7 @@ const tree = "l4,6h-2l3.5,5h-4.5v3h-2v-3h-4.5l3.5,-5h-2z"
 
 fn current_tint(chart: Chart) -> Html {
   squares = chart.currents.map((point, _) => "M{at(point)}m-10,-10h20v20h-20z").join("")
-  "<path d='{squares}' fill='#c2e3f7'/>"
+  "<path class='tint' d='{squares}' fill='#c2e3f7'/>"
 }
 
 // Returns the transform that puts a shape at `point`, with its x axis along `direction`.
@@ -196,7 +196,7 @@ pub fn choices(chart: Chart, before: Vector, point: Vector) -> Html {
     {graph_paper(chart, 0)}
     {arrow(before, point, :solid)}
     {arrow(point, repeated, :dashed)}
-    {chart.currents.map((marked, push) => current_arrow(marked, push))}
+    <g class="currents">{chart.currents.map((marked, push) => current_arrow(marked, push))}</g>
     <path class="choices" d="{dots}" stroke="{ink}" stroke-width="5.5" stroke-linecap="round"/>
     """
 }

@@ -77,7 +77,7 @@ fn paragraph(lines: [Text]) -> Html {
     rows.push("<text x='{margin}' y='{text_top + 18 * i}' xml:space='preserve'>{line}</text>\n")
   }
 
-  "{rows}"
+  "<g id='notes'>{rows}</g>"
 }
 
 // Shows the same move in calm water and in a current.
@@ -86,7 +86,7 @@ fn examples() -> Html {
   pushed = Chart { ..calm, currents: Map.of_pairs([(Vector(3, 2), Vector(0, 1))]) }
   left = example(calm, 556, "After the move (2, 1),", "go to any dot.")
   right = example(pushed, 688, "This current adds (0, 1),", "so the dots shift up.")
-  "{left}{right}"
+  "<g id='calm'>{left}</g><g id='pushed'>{right}</g>"
 }
 
 fn example(sea: Chart, x: Int, first_line: Str, second_line: Str) -> Html {

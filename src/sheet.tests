@@ -29,3 +29,20 @@ test "a column of the log has the current, the steering, the speed and the posit
 
   expect log_column(turn) == ["(0, 1)", "(−1, 0)", "(−3, 2)", "(6, 11)"]
 }
+
+test "the puzzle states each rule that the number of turns depends on" {
+  printed = puzzle(maze.make(3, :small), "")
+  for rule in [
+    "At speed (3, −1) it moves 3 right and 1 down.",
+    "It starts at rest",
+    "repeat the last move",
+    "changing each number by up to 1.",
+    "If a move starts on a blue arrow",
+    "(1, 0) for →, (1, 1) for ↗",
+    "The push stays in the move",
+    "It may not touch land, not even at a corner.",
+    "Your last move must be (0, 0), on the anchor. It counts as a turn.",
+  ] {
+    expect printed.contains(rule)
+  }
+}

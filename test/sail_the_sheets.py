@@ -84,6 +84,9 @@ class Paper:
         assert math.dist(position, point) < 1e-6, f"{position} is off the grid"
         return point
 
+    def has(self, point):
+        return 0 <= point[0] <= self.width and 0 <= point[1] <= self.height
+
     def arrow(self, mark):
         """Returns where an arrow's tip is, and the vector from its back to there."""
         back, tip = map(self.position, svg.arrow(mark.points))
@@ -115,7 +118,7 @@ class Sheet:
             for i, corner in enumerate(corners):
                 self.edges[corner].append(corners[i - 1])
 
-        self.currents = self.paper.currents(self.find("currents"))
+        self.currents = self.paper.currents(self.find("sea", "currents"))
 
     def find(self, *names):
         return [mark for mark in self.marks if mark.names >= set(names)]
@@ -123,6 +126,11 @@ class Sheet:
     def shapes(self, name):
         pieces = [piece for mark in self.find(name) for piece in mark.pieces]
         return [[self.paper.point(spot) for spot in piece] for piece in pieces]
+
+    def shore(self):
+        """Returns the edges of the land that have no land on their other side."""
+        edges = {(a, b) for a in self.edges for b in self.edges[a]}
+        return {(a, b) for a, b in edges if (b, a) not in edges}
 
     def chart(self):
         return (self.start, self.dock, self.lighthouse, dict(self.edges), self.currents)
@@ -184,12 +192,10 @@ class Sheet:
 
     def taut_strings(self):
         """Measures each side with a string, which is pulled tight around the headlands."""
-        edges = {(a, b) for a in self.edges for b in self.edges[a]}
-        shore = [(a, b) for a, b in edges if (b, a) not in edges]
-        pegs = [self.start, self.dock]
+        shore, pegs = self.shore(), [self.start, self.dock]
         for a, tip in shore:
             for b in self.edges[tip]:
-                if (b, tip) not in edges and turning(a, tip, b) < 0:
+                if (tip, b) in shore and turning(a, tip, b) < 0:
                     pegs.append(beyond(a, beyond(b, tip)))
 
         @functools.cache
@@ -246,6 +252,52 @@ def check_axes(sheet):
     assert all(mark.style["text-anchor"] == "middle" for mark in sheet.find("axes"))
 
 
+def check_chart(sheet):
+    """What a student goes by, the shoreline and the blue patches, agrees with what's sailed."""
+    paper = sheet.paper
+    outer = {edge for edge in sheet.shore() if not all(map(paper.has, edge))}
+    assert len(outer) == 2 * (paper.width + 2) + 2 * (paper.height + 2), "a gap in the mainland"
+    shoreline = {frozenset(edge) for edge in sheet.shapes("shore")}
+    assert shoreline == {frozenset(edge) for edge in sheet.shore() - outer}
+
+    [tint] = sheet.find("sea", "tint")
+    assert {paper.point(svg.middle(square)) for square in tint.pieces} == set(sheet.currents)
+    assert sheet.find("land")[0].style["fill"] != sheet.find("water")[0].style["fill"]
+
+
+def check_page(sheet):
+    """Nothing runs off the page, and nothing that's needed is painted over."""
+    [page, *marks] = sheet.marks
+    assert page.points == [(0, 0), tuple(svg.numbers(page.style["viewBox"])[2:])]
+    assert all(page.holds(mark) for mark in marks)
+
+    layers = "water tint land grid shore currents dashed solid turns boat dock".split()
+    painted = [layers.index(name) for m in sheet.find("sea") for name in m.names & set(layers)]
+    assert painted == sorted(painted)
+
+    # The title, the chart, the notes and the log each have their own band of the page.
+    parts = [[m for m in marks if not m.names], *map(sheet.find, ("sea", "notes", "log"))]
+    bands = [[y for mark in part for _, y in mark.points] for part in parts]
+    assert all(max(upper) + 6 < min(lower) for upper, lower in zip(bands, bands[1:]))
+
+
+def check_examples(puzzle):
+    """The dots in each example are where the rules lead, and its caption says what's drawn."""
+    for name, pushes in [("calm", []), ("pushed", [(0, 1)])]:
+        paper = Paper(puzzle.find(name, "grid"))
+        (before, at), repeat, dots = (
+            [paper.point(spot) for spot in puzzle.find(name, part)[0].points]
+            for part in ("solid", "dashed", "choices")
+        )
+        move = subtract(at, before)
+        currents = paper.currents(puzzle.find(name, "currents"))
+        assert repeat == [at, add(at, move)] and currents == {at: push for push in pushes}
+        drift = add(repeat[1], currents.get(at, (0, 0)))
+        assert set(dots) == {add(drift, steer) for steer in STEERS}
+        assert puzzle.pair("After the move") == move
+        assert all(puzzle.pair("This current adds") == push for push in pushes)
+
+
 def check_arrows(key, pen):
     """Each move has a head at its far end that points onward, and a turn at rest has a ring."""
     moves = key.shapes(pen)
@@ -280,9 +332,13 @@ def check(size, seed):
     assert puzzle.chart() == key.chart()
     for sheet in (puzzle, key):
         check_axes(sheet)
+        check_chart(sheet)
+        check_page(sheet)
         assert f"{size} sea, seed {seed}" in (mark.text for mark in sheet.marks)
+    assert not any(puzzle.find("sea", name) for name in ("solid", "dashed", "turns"))
     assert puzzle.start not in puzzle.edges and puzzle.lighthouse in puzzle.edges
 
+    check_examples(puzzle)
     check_arrows(key, "solid")
     check_arrows(key, "dashed")
     check_turn_numbers(key)

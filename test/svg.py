@@ -59,7 +59,7 @@ class Mark:
     def __init__(self, lineage):
         self.tag, self.text = lineage[-1].tag.split("}")[1], lineage[-1].text or ""
         self.style = {name: value for each in lineage for name, value in each.attrib.items()}
-        self.names = {each.get(name) for each in lineage for name in ("id", "class")}
+        self.names = {each.get(name) for each in lineage for name in ("id", "class")} - {None}
         transform = " ".join(each.get("transform", "") for each in lineage)
 
         def number(name):
