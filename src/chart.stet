@@ -8,15 +8,29 @@ pub data Chart {
   height: Size,
   rows: List<List<Tile>>,                 // From south to north.
   currents: Map<Vector, Vector> = Map(),  // The push at each marked point.
-}
+} where rows.size == height and every row in rows { row.size == width }
 
 // Returns the square with this southwest corner. Everything off the chart is land.
 pub fn Chart.tile(self, corner: Vector) -> Tile {
+  claim if 0 <= corner.x < @width and 0 <= corner.y < @height {
+    result == @rows[corner.y][corner.x]
+  } else {
+    result is :land
+  }
+
   row = @rows.get(corner.y) else return :land
   row.get(corner.x) else :land
 }
 
-pub fn Chart.push(self, point: Vector) -> Vector { @currents.get(point) else zero }
+pub fn Chart.push(self, point: Vector) -> Vector {
+  claim if @currents.has(point) {
+    result == @currents[point]
+  } else {
+    result.x == 0 and result.y == 0
+  }
+
+  @currents.get(point) else zero
+}
 
 // The rule for land: at no time in the move is the boat aground in any square.
 pub spec fn stays_afloat(chart: Chart, from: Vector, to: Vector) -> Bool {
@@ -56,6 +70,21 @@ proof fn far_squares_are_missed(tile: Tile, corner: Vector, from: Vector, to: Ve
   claim misses(tile, corner, from, to)
     or (min(from.x, to.x) - 1 <= corner.x <= max(from.x, to.x)
       and min(from.y, to.y) - 1 <= corner.y <= max(from.y, to.y))
+}
+
+// Whether a point is on the chart, and not on its edge.
+pub spec fn is_on_chart(chart: Chart, point: Vector) -> Bool {
+  0 < point.x < chart.width and 0 < point.y < chart.height
+}
+
+pub proof fn moves_end_on_the_chart(chart: Chart, from: Vector, to: Vector) {
+  require stays_afloat(chart, from, to)
+  claim is_on_chart(chart, to)
+
+  corner = Vector { x: if to.x == 0 { -1 } else { to.x }, y: if to.y == 0 { -1 } else { to.y } }
+  arrival = Fraction { numerator: 1, denominator: 1 }
+  prove misses(chart.tile(corner), corner, from, to)
+  prove is_during_move(arrival) and not is_aground(chart.tile(corner), corner, from, to, arrival)
 }
 
 pub fn Chart.is_water(self, point: Vector) -> Bool { @is_clear(point, point) }

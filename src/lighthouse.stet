@@ -8,6 +8,8 @@ import ./grid { Vector }
 pub type Side = even | odd
 
 pub fn Side.other(self) -> Side {
+  claim result != self
+
   if self is :even { :odd } else { :even }
 }
 

@@ -51,6 +51,13 @@ pub type Maze {
 
 // Returns the maze with this dock, if the quicker side of the lighthouse has the longer course.
 fn Maze.of(survey: Survey, dock: Vector) -> Maze? {
+  claim if result is some(maze) {
+    identical(maze.chart, survey.chart)
+      and maze.lighthouse == survey.lighthouse
+      and maze.start == survey.start
+      and maze.dock == dock
+  }
+
   even = try survey.quickest(dock, :even)
   odd = try survey.quickest(dock, :odd)
   long_side: Side = if even.size < odd.size { :even } else { :odd }
@@ -80,7 +87,17 @@ pub fn Maze.turns(self) -> Int {
   @long_way.size - 1
 }
 
-pub fn Maze.short_way_turns(self) -> Int { @short_way.size - 1 }
+pub fn Maze.short_way_turns(self) -> Int {
+  claim is_course(@chart, @start, @dock, @short_way) and @short_way.size == result + 1
+  claim every rival: List<Vector> {
+    if is_course(@chart, @start, @dock, rival)
+        and side_of(@lighthouse, rival) != side_of(@lighthouse, @long_way) {
+      rival.size - 1 >= result >= @turns() + 2
+    }
+  }
+
+  @short_way.size - 1
+}
 
 // The same seed and scale always make the same maze.
 pub fn make(seed: Int, scale: Scale) -> Maze {

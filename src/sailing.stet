@@ -1,5 +1,5 @@
 // The rules of sailing. A track lists where the boat is at the start and after each turn.
-import ./chart { Chart, stays_afloat }
+import ./chart { Chart, is_on_chart, moves_end_on_the_chart, stays_afloat }
 import ./grid { Vector }
 
 // Whether a boat whose last move was from `before` to `at` may go on to `to`.
@@ -32,6 +32,14 @@ pub spec fn is_course(chart: Chart, start: Vector, dock: Vector, track: [Vector]
     and track[0] == start
     and track[track.size - 1] == dock
     and point_before(track, track.size - 1) == dock
+}
+
+// No course goes around the outside of the chart, where a student couldn't follow it.
+pub proof fn courses_stay_on_the_chart(chart: Chart, start: Vector, dock: Vector, track: [Vector]) {
+  require is_course(chart, start, dock, track)
+  claim every turn in 1..track.size { is_on_chart(chart, track[turn]) } by {
+    moves_end_on_the_chart(chart, track[turn - 1], track[turn])
+  }
 }
 
 // Returns the nine points that the boat can steer for next, whether or not land is in the way.
