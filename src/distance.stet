@@ -7,11 +7,43 @@ import ./lighthouse { Side }
 // Lengths are in thousandths of a square.
 pub const per_square = 1000
 
-fn length(move: Vector) -> Int { (move.squared() * per_square * per_square).isqrt() }
+// The square root, rounded down.
+spec fn root(n: Int) -> Int {
+  decreases n
+  claim result >= 0 and if n >= 0 { result * result <= n < (result + 1) * (result + 1) }
+
+  if n <= 0 { return 0 }
+  even = 2 * root(n / 4)
+  if (even + 1) * (even + 1) <= n { even + 1 } else { even }
+}
+
+// By Pythagoras, rounded down to a thousandth.
+spec fn distance_between(from: Vector, to: Vector) -> Int {
+  root(((to.x - from.x) * (to.x - from.x) + (to.y - from.y) * (to.y - from.y)) * 1_000_000)
+}
+
+pub spec fn length_of(track: [Vector]) -> Int {
+  if track.size < 2 { return 0 }
+  length_of(track[..track.size - 1])
+    + distance_between(track[track.size - 2], track[track.size - 1])
+}
+
+fn length(from: Vector, to: Vector) -> Int {
+  claim result == distance_between(from, to)
+
+  (to.minus(from).squared() * per_square * per_square).isqrt()
+}
 
 pub fn track_length(track: [Vector]) -> Int {
+  claim result == length_of(track)
+
   var total = 0
-  for turn in 1..track.size { total += length(track[turn].minus(track[turn - 1])) }
+  for turn in 1..track.size {
+    invariant total == length_of(track[..min(turn, track.size)])
+
+    total += length(track[turn - 1], track[turn])
+  }
+
   total
 }
 
@@ -33,7 +65,10 @@ pub fn shortest_lines(chart: Chart, lighthouse: Vector, start: Vector) -> Map<(V
       point = lead.point.plus(leg)
       side = lead.side.after(lighthouse, lead.point, point)
       if not shortest.has((point, side)) and chart.is_clear(lead.point, point) {
-        leads.push(Lead { distance: lead.distance + length(leg), point, side }, is_nearer)
+        leads.push(
+          Lead { distance: lead.distance + length(lead.point, point), point, side },
+          is_nearer,
+        )
       }
     }
   }

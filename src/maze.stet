@@ -2,7 +2,7 @@
 import random { Rng }
 import ./chart { Chart }
 import ./currents
-import ./distance { shortest_lines, track_length }
+import ./distance { length_of, shortest_lines, track_length }
 import ./grid { Vector }
 import ./islands { Archipelago }
 import ./lighthouse { Side, side_of }
@@ -38,7 +38,7 @@ pub type Maze {
   claim side_of(@lighthouse, @short_way) != @long_side
 
   // The long way really is longer, and takes fewer turns.
-  claim track_length(@long_way) * 100 >= track_length(@short_way) * 115
+  claim length_of(@long_way) * 100 >= length_of(@short_way) * 115
   claim @short_way.size >= @long_way.size + 2
 
   // No course beats the answer, and none on the other side beats the short way.
