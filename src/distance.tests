@@ -12,9 +12,9 @@ test "each way around an island has its own length" {
     ".......",
   ])
   lines = shortest_lines(chart, Vector(3, 3), Vector(1, 1))
-  expect lines.get((Vector(6, 1), :even)) == 5000
+  expect lines.get(End { point: Vector(6, 1), side: :even }) == 5000
 
   // By way of (1, 2), (2, 5), (5, 5) and (6, 2).
-  expect lines.get((Vector(6, 1), :odd)) == 1000 + 3162 + 3000 + 3162 + 1000
-  expect not lines.has((Vector(3, 3), :even))
+  expect lines.get(End { point: Vector(6, 1), side: :odd }) == 1000 + 3162 + 3000 + 3162 + 1000
+  expect not lines.has(End { point: Vector(3, 3), side: :even })
 }

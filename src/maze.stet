@@ -2,7 +2,7 @@
 import random { Rng }
 import ./chart { Chart }
 import ./currents
-import ./distance { length_of, shortest_lines, track_length }
+import ./distance { End, length_of, shortest_lines, track_length }
 import ./grid { Vector }
 import ./islands { Archipelago }
 import ./lighthouse { Side, side_of }
@@ -137,8 +137,8 @@ fn best_maze(survey: Survey, docks: [Vector], scale: Scale) -> Maze? {
 fn Maze.meets_current(self) -> Bool { @long_way.any(point => @chart.currents.has(point)) }
 
 // A course can be longer just because it swings wide. This asks if its channel is longer too.
-fn Maze.looks_longer(self, lines: Map<(Vector, Side), Int>) -> Bool {
-  long = lines.get((@dock, @long_side)) else return false
-  short = lines.get((@dock, @long_side.other())) else return false
+fn Maze.looks_longer(self, lines: Map<End, Int>) -> Bool {
+  long = lines.get(End { point: @dock, side: @long_side }) else return false
+  short = lines.get(End { point: @dock, side: @long_side.other() }) else return false
   is_detour(long, short)
 }
