@@ -88,6 +88,23 @@ pub spec fn has_line(
   }
 }
 
+// Each length is that of some line, and no line to the same end is shorter or left out.
+pub spec fn are_shortest(
+  chart: Chart,
+  lighthouse: Vector,
+  start: Vector,
+  lengths: Map<End, Int>,
+) -> Bool {
+  (every end, distance in lengths { has_line(chart, lighthouse, start, end, distance) })
+    and every line: Line {
+      every end: End {
+        if leads_to(chart, lighthouse, start, line, end) {
+          lengths.get(end) is some(distance) and distance <= length_of(line.points)
+        }
+      }
+    }
+}
+
 data Lead { distance: Int, end: End }
 
 fn is_nearer(a: Lead, b: Lead) -> Bool { a.distance < b.distance }
@@ -109,14 +126,7 @@ spec fn is_in_hand(shortest: Map<End, Int>, leads: [Lead], end: End, distance: I
 // Returns the length of the shortest line from `start` to each point, on each side of the
 // lighthouse.
 pub fn shortest_lines(chart: Chart, lighthouse: Vector, start: Vector) -> Map<End, Int> {
-  claim every end, distance in result { has_line(chart, lighthouse, start, end, distance) }
-  claim every line: Line {
-    every end: End {
-      if leads_to(chart, lighthouse, start, line, end) {
-        result.get(end) is some(distance) and distance <= length_of(line.points)
-      }
-    }
-  }
+  claim are_shortest(chart, lighthouse, start, result)
 
   origin = End { point: start, side: :even }
   var shortest = Map<End, Int>(), leads = Heap<Lead>()

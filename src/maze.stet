@@ -2,7 +2,9 @@
 import random { Rng }
 import ./chart { Chart }
 import ./currents
-import ./distance { End, length_of, shortest_lines, track_length }
+import ./distance {
+  End, Line, are_shortest, has_line, leads_to, length_of, shortest_lines, track_length,
+}
 import ./grid { Vector }
 import ./islands { Archipelago }
 import ./lighthouse { Side, side_of }
@@ -99,8 +101,23 @@ pub fn Maze.short_way_turns(self) -> Int {
   @short_way.size - 1
 }
 
+// Some line on the short way's side is so short that every line on the answer's is 15% longer.
+spec fn has_longer_channel(maze: Maze) -> Bool {
+  long_end = End { point: maze.dock, side: side_of(maze.lighthouse, maze.long_way) }
+  short_end = End { point: maze.dock, side: side_of(maze.lighthouse, maze.short_way) }
+  any short: Int {
+    has_line(maze.chart, maze.lighthouse, maze.start, short_end, short) and every long: Line {
+      if leads_to(maze.chart, maze.lighthouse, maze.start, long, long_end) {
+        length_of(long.points) * 100 >= short * 115
+      }
+    }
+  }
+}
+
 // The same seed and scale always make the same maze.
 pub fn make(seed: Int, scale: Scale) -> Maze {
+  claim has_longer_channel(result)
+
   var rng = random.new(seed)
   loop {
     Archipelago { chart: bare, lighthouse } = islands.grow(scale.width, scale.height, edit rng)
@@ -123,9 +140,17 @@ fn is_berth(chart: Chart, point: Vector) -> Bool {
 
 // Picks the dock at which the long way saves the most turns.
 fn best_maze(survey: Survey, docks: [Vector], scale: Scale) -> Maze? {
+  claim if result is some(maze) { has_longer_channel(maze) }
+
   mazes = docks.filter_map(dock => Maze.of(survey, dock)).filter(maze => {
     scale.min_turns <= maze.turns() <= scale.max_turns and maze.meets_current()
   })
+
+  prove every maze in mazes {
+    identical(maze.chart, survey.chart)
+      and maze.lighthouse == survey.lighthouse
+      and maze.start == survey.start
+  }
 
   if mazes.is_empty() { return none }  // Most surveys end here, and needn't be measured.
   lines = shortest_lines(survey.chart, survey.lighthouse, survey.start)
@@ -138,7 +163,31 @@ fn Maze.meets_current(self) -> Bool { @long_way.any(point => @chart.currents.has
 
 // A course can be longer just because it swings wide. This asks if its channel is longer too.
 fn Maze.looks_longer(self, lines: Map<End, Int>) -> Bool {
+  claim if result and are_shortest(@chart, @lighthouse, @start, lines) { has_longer_channel(self) }
+
   long = lines.get(End { point: @dock, side: @long_side }) else return false
   short = lines.get(End { point: @dock, side: @long_side.other() }) else return false
+  prove side_of(@lighthouse, @short_way) == @long_side.other()
+  prove if are_shortest(@chart, @lighthouse, @start, lines) {
+    has_line(
+      @chart,
+      @lighthouse,
+      @start,
+      End { point: @dock, side: side_of(@lighthouse, @short_way) },
+      short,
+    )
+  }
+
+  prove if are_shortest(@chart, @lighthouse, @start, lines) {
+    every line: Line {
+      if leads_to(@chart, @lighthouse, @start, line, End {
+        point: @dock,
+        side: side_of(@lighthouse, @long_way),
+      }) {
+        length_of(line.points) >= long
+      }
+    }
+  }
+
   is_detour(long, short)
 }
