@@ -6,8 +6,16 @@ import ./grid { Vector, zero }
 // How far a current reaches from its middle, up and down the stream.
 const reach = 2
 
+// Each current pushes one square across, one up or down, or both.
+pub spec fn has_unit_pushes(chart: Chart) -> Bool {
+  every _, push in chart.currents { max(push.x.abs(), push.y.abs()) == 1 }
+}
+
 // Adds up to `count` currents, as many as there's room for. Each is a patch of equal pushes.
 pub fn add(edit chart: Chart, count: Size, edit rng: Rng) {
+  claim identical(chart, Chart { ..old chart, currents: chart.currents })
+  claim if has_unit_pushes(old chart) { has_unit_pushes(chart) }
+
   var middles = chart.water(), added = 0
   rng.shuffle(edit middles)
   for middle in middles {

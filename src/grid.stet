@@ -21,9 +21,25 @@ pub fn Vector.squared(self) -> Int { @x * @x + @y * @y }
 
 // Returns the points of a rectangle, with its edges, row by row.
 pub fn rectangle(low: Vector, high: Vector) -> List<Vector> {
+  claim every point: Vector {
+    result.has(point) == (low.x <= point.x <= high.x and low.y <= point.y <= high.y)
+  }
+
   var points = List<Vector>()
-  for y in low.y..=high.y {
-    for x in low.x..=high.x { points.push(Vector(x, y)) }
+  for y in low.y..high.y + 1 {
+    invariant every point: Vector {
+      points.has(point) == (low.x <= point.x <= high.x and low.y <= point.y < y)
+    }
+
+    for x in low.x..high.x + 1 {
+      invariant every point: Vector {
+        points.has(point)
+          == ((low.x <= point.x <= high.x and low.y <= point.y < y)
+            or (point.y == y and low.x <= point.x < x))
+      }
+
+      points.push(Vector(x, y))
+    }
   }
 
   points

@@ -27,6 +27,9 @@ type Growth {
 }
 
 pub fn grow(width: Size, height: Size, edit rng: Rng) -> Archipelago {
+  claim result.chart.width == width and result.chart.height == height
+  claim result.chart.currents.is_empty()
+
   lighthouse = Vector(width / 2 + rng.between(-2, 2), height / 2 + rng.between(-2, 2))
   var growth = Growth { width, height }
   for point in growth.points() {

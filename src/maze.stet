@@ -1,11 +1,11 @@
 // Makes a maze: grows a sea, and hunts it for a start and a dock where the longer way is quicker.
 import random { Rng }
-import ./chart { Chart }
-import ./currents
+import ./chart { Chart, stays_afloat }
+import ./currents { has_unit_pushes }
 import ./distance {
   End, Line, are_shortest, has_line, leads_to, length_of, shortest_lines, track_length,
 }
-import ./grid { Vector }
+import ./grid { Vector, zero }
 import ./islands { Archipelago }
 import ./lighthouse { Side, side_of }
 import ./sailing { is_course }
@@ -116,7 +116,14 @@ spec fn has_longer_channel(maze: Maze) -> Bool {
 
 // The same seed and scale always make the same maze.
 pub fn make(seed: Int, scale: Scale) -> Maze {
+  claim result.chart.width == scale.width and result.chart.height == scale.height
+  claim scale.min_turns <= result.turns() <= scale.max_turns
   claim has_longer_channel(result)
+  claim is_sheltered(result.chart, result.start) and is_sheltered(result.chart, result.dock)
+  claim has_unit_pushes(result.chart)
+
+  // The answer is pushed at least once.
+  claim any turn in 0..result.turns() { result.chart.push(result.long_way[turn]) != zero }
 
   var rng = random.new(seed)
   loop {
@@ -133,14 +140,33 @@ pub fn make(seed: Int, scale: Scale) -> Maze {
 }
 
 // The start and the dock are by a shore, and away from the currents.
+spec fn is_sheltered(chart: Chart, point: Vector) -> Bool {
+  (every marked, _ in chart.currents {
+    (marked.x - point.x).abs() > 1 or (marked.y - point.y).abs() > 1
+  })
+    and any shore: Vector {
+      (shore.x - point.x).abs() + (shore.y - point.y).abs() == 1
+        and not stays_afloat(chart, shore, shore)
+    }
+}
+
 fn is_berth(chart: Chart, point: Vector) -> Bool {
+  claim if result { is_sheltered(chart, point) }
+
   point.around(1).all(near => not chart.currents.has(near))
     and point.neighbors().any(near => not chart.is_water(near))
 }
 
 // Picks the dock at which the long way saves the most turns.
 fn best_maze(survey: Survey, docks: [Vector], scale: Scale) -> Maze? {
-  claim if result is some(maze) { has_longer_channel(maze) }
+  claim if result is some(maze) {
+    identical(maze.chart, survey.chart)
+      and maze.start == survey.start
+      and docks.has(maze.dock)
+      and scale.min_turns <= maze.turns() <= scale.max_turns
+      and maze.meets_current()
+      and has_longer_channel(maze)
+  }
 
   mazes = docks.filter_map(dock => Maze.of(survey, dock)).filter(maze => {
     scale.min_turns <= maze.turns() <= scale.max_turns and maze.meets_current()
