@@ -26,9 +26,17 @@ type Growth {
   gaps: Map<(Int, Int), Int> = Map(),
 }
 
+// Whether all four squares that meet at a point are land.
+pub spec fn is_inland(chart: Chart, point: Vector) -> Bool {
+  every corner: Vector {
+    if 0 <= point.x - corner.x <= 1 and 0 <= point.y - corner.y <= 1 { chart.tile(corner) is :land }
+  }
+}
+
 pub fn grow(width: Size, height: Size, edit rng: Rng) -> Archipelago {
   claim result.chart.width == width and result.chart.height == height
   claim result.chart.currents.is_empty()
+  claim is_inland(result.chart, result.lighthouse)
 
   lighthouse = Vector(width / 2 + rng.between(-2, 2), height / 2 + rng.between(-2, 2))
   var growth = Growth { width, height }
@@ -86,6 +94,8 @@ fn Growth.has_room(self, point: Vector, island: Int) -> Bool {
 }
 
 fn Growth.spread(edit self, seeds: [Vector], edit rng: Rng) {
+  claim every point, _ in old @owners { @owners.has(point) }
+
   var buds = List<(Vector, Int)>()
   for point in seeds[lighthouse_island].around(2) { buds.push((point, lighthouse_island)) }
   for island in lighthouse_island + 1..seeds.size { buds.push((seeds[island], island)) }
@@ -101,6 +111,8 @@ fn Growth.spread(edit self, seeds: [Vector], edit rng: Rng) {
 
 // Turns all but the largest body of water into land.
 fn Growth.fill_lakes(edit self) {
+  claim every point, _ in old @owners { @owners.has(point) }
+
   chart = @chart()
   var sea = Set<Vector>(), seen = Set<Vector>()
   for point in chart.water() {
@@ -132,6 +144,14 @@ fn body_of_water(chart: Chart, first: Vector) -> Set<Vector> {
 fn Growth.is_land(self, x: Int, y: Int) -> Bool { @owners.has(Vector(x, y)) }
 
 fn Growth.chart(self) -> Chart {
+  claim every y in 0..@height {
+    every x in 0..@width {
+      if @is_land(x, y) and @is_land(x + 1, y) and @is_land(x, y + 1) and @is_land(x + 1, y + 1) {
+        result.rows[y][x] is :land
+      }
+    }
+  }
+
   rows = List.filled_by(@height, y => List.filled_by(@width, x => {
     tile_with_corners(
       @is_land(x, y),

@@ -6,7 +6,7 @@ import ./distance {
   End, Line, are_shortest, has_line, leads_to, length_of, shortest_lines, track_length,
 }
 import ./grid { Vector, zero }
-import ./islands { Archipelago }
+import ./islands { Archipelago, is_inland }
 import ./lighthouse { Side, side_of }
 import ./sailing { is_course }
 import ./search { Survey }
@@ -122,6 +122,9 @@ pub fn make(seed: Int, scale: Scale) -> Maze {
   claim is_sheltered(result.chart, result.start) and is_sheltered(result.chart, result.dock)
   claim has_unit_pushes(result.chart)
 
+  // The two ways are on either side of an island, and not of a spot in open water.
+  claim is_inland(result.chart, result.lighthouse)
+
   // The answer is pushed at least once.
   claim any turn in 0..result.turns() { result.chart.push(result.long_way[turn]) != zero }
 
@@ -161,6 +164,7 @@ fn is_berth(chart: Chart, point: Vector) -> Bool {
 fn best_maze(survey: Survey, docks: [Vector], scale: Scale) -> Maze? {
   claim if result is some(maze) {
     identical(maze.chart, survey.chart)
+      and maze.lighthouse == survey.lighthouse
       and maze.start == survey.start
       and docks.has(maze.dock)
       and scale.min_turns <= maze.turns() <= scale.max_turns
