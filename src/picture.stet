@@ -4,7 +4,7 @@ import random
 import ./chart { Chart }
 import ./grid { Vector, rectangle, zero }
 import ./sailing
-import ./tile { Tile }
+import ./tile { Fraction, Tile, is_aground, is_during_move }
 
 // The side of a square, before the picture is scaled to fit its page.
 pub const unit = 20
@@ -46,8 +46,30 @@ fn frame_path(chart: Chart) -> Text {
   polygon([Vector(-1, -1), Vector(east, -1), Vector(east, north), Vector(-1, north)])
 }
 
+// Whether the boat is on or in a convex shape, whose corners go counterclockwise, part of the way
+// through a move. It is if no edge has it on the right.
+spec fn is_on_shape(corners: [Vector], from: Vector, to: Vector, time: Fraction) -> Bool {
+  corners.size > 0 and every i, corner in corners {
+    next = corners[if i + 1 < corners.size { i + 1 } else { 0 }]
+    x = (from.x - corner.x) * time.denominator + (to.x - from.x) * time.numerator
+    y = (from.y - corner.y) * time.denominator + (to.y - from.y) * time.numerator
+    (next.x - corner.x) * y >= (next.y - corner.y) * x
+  }
+}
+
 // Returns the corners of a square's land, counterclockwise.
 fn outline(tile: Tile, southwest: Vector) -> List<Vector> {
+  // A move that looks clear is clear, and one that looks blocked is blocked.
+  claim every from: Vector {
+    every to: Vector {
+      every time: Fraction {
+        if is_during_move(time) {
+          is_on_shape(result, from, to, time) == is_aground(tile, southwest, from, to, time)
+        }
+      }
+    }
+  }
+
   southeast = southwest.plus(Vector(1, 0))
   northeast = southwest.plus(Vector(1, 1))
   northwest = southwest.plus(Vector(0, 1))
