@@ -28,6 +28,27 @@ test "--save writes the puzzle and its key, in a folder that it makes" with scen
   })
 }
 
+test "--save replaces the sheets that were there, and leaves other files alone" with scenarios {
+  with_tool(() => {
+    made = maze.make(3, :small)
+    for name in ["small-3", "small-3-key", "small-4"] { write_file("out/{name}.svg", "old") }
+    expect run_command("--size small --seed 3 --save out/")
+      == CommandResult { stdout: "out/small-3.svg\nout/small-3-key.svg\n" }
+    expect read_file("out/small-3.svg") == sheet.puzzle(made, "small sea, seed 3")
+    expect read_file("out/small-3-key.svg") == sheet.key(made, "small sea, seed 3")
+    expect read_file("out/small-4.svg") == "old"
+  })
+}
+
+test "a key that can't be saved is a failure, and isn't listed" with scenarios {
+  with_tool(() => {
+    write_file("out/small-3-key.svg/in-the-way", "")
+    failed = run_command("--size small --seed 3 --save out")
+    expect failed.exit_code == 1 and failed.stdout == "out/small-3.svg\n"
+    expect failed.stderr.contains("small-3-key.svg")
+  })
+}
+
 test "a save that fails says so, and harms nothing" with scenarios {
   with_tool(() => {
     write_file("out", "not a folder")

@@ -16,3 +16,20 @@ grep -q 'small, medium, large' err
 "$PROGRAM" --size small --seed "$seed" --save class/week-1
 cmp fresh.svg "class/week-1/small-$seed.svg"
 "$PROGRAM" --size small --seed "$seed" --key | cmp - "class/week-1/small-$seed-key.svg"
+
+# A fresh seed is below a million, and isn't always the same one.
+for _ in 1 2 3 4; do "$PROGRAM" --size small --save fresh; done > names
+[ "$(grep -Ecx 'fresh/small-[0-9]{1,6}(-key)?\.svg' names)" = 8 ]
+[ "$(sort -u names | wc -l)" -gt 2 ]
+
+# The default size is medium.
+"$PROGRAM" --seed 3 > default.svg
+"$PROGRAM" --seed 3 --size medium | cmp - default.svg
+
+# A sheet that can't be printed is a failure.
+if [ -w /dev/full ]; then
+  code=0
+  "$PROGRAM" --size small --seed 3 > /dev/full 2> err || code=$?
+  [ "$code" = 1 ]
+  [ -s err ]
+fi
