@@ -8,6 +8,7 @@ a ray that runs east.
 With no arguments it tries a few seeds. `sail_the_sheets.py SIZE COUNT` tries COUNT of one size.
 """
 import functools
+import hashlib
 import heapq
 import math
 import os
@@ -20,6 +21,13 @@ import svg
 
 STEERS = [(x, y) for x in (-1, 0, 1) for y in (-1, 0, 1)]
 LEGS = [(x, y) for x in range(-3, 4) for y in range(-3, 4) if math.gcd(x, y) == 1]
+
+# A teacher may print a puzzle today and make its key next term, so these mazes mustn't drift.
+FINGERPRINTS = {
+    ("small", 0): "0f23db1c350c",
+    ("medium", 0): "18c4d9fc84b3",
+    ("large", 0): "68e4babd51d8",
+}
 
 
 def add(a, b):
@@ -134,6 +142,11 @@ class Sheet:
 
     def chart(self):
         return (self.start, self.dock, self.lighthouse, dict(self.edges), self.currents)
+
+    def fingerprint(self):
+        places = (self.start, self.dock, self.lighthouse)
+        facts = (places, sorted(self.shore()), sorted(self.currents.items()))
+        return hashlib.sha256(repr(facts).encode()).hexdigest()[:12]
 
     def number(self, pattern):
         return float(re.search(pattern, self.text)[1])
@@ -330,6 +343,8 @@ def check(size, seed):
     arguments = ["--size", size, f"--seed={seed}"]
     puzzle, key = Sheet(*arguments), Sheet(*arguments, "--key")
     assert puzzle.chart() == key.chart()
+    if (size, seed) in FINGERPRINTS:
+        assert puzzle.fingerprint() == FINGERPRINTS[size, seed], puzzle.fingerprint()
     for sheet in (puzzle, key):
         check_axes(sheet)
         check_chart(sheet)
