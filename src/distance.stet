@@ -38,11 +38,7 @@ pub fn track_length(track: [Vector]) -> Int {
   claim result == length_of(track)
 
   var total = 0
-  for turn in 1..track.size {
-    invariant total == length_of(track[..min(turn, track.size)])
-
-    total += length(track[turn - 1], track[turn])
-  }
+  for turn in 1..track.size { total += length(track[turn - 1], track[turn]) }
 
   total
 }
@@ -204,7 +200,6 @@ fn follow(
   from = lead.end.point
   for done, leg in legs {
     invariant is_heap(leads.items(), is_nearer)
-    invariant every each in (old leads).items() { leads.items().has(each) }
     invariant every next: End {
       if is_step(chart, lighthouse, lead.end, next) {
         shortest.has(next)

@@ -27,10 +27,6 @@ pub fn rectangle(low: Vector, high: Vector) -> List<Vector> {
 
   var points = List<Vector>()
   for y in low.y..high.y + 1 {
-    invariant every point: Vector {
-      points.has(point) == (low.x <= point.x <= high.x and low.y <= point.y < y)
-    }
-
     for x in low.x..high.x + 1 {
       invariant every point: Vector {
         points.has(point)

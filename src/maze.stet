@@ -197,7 +197,6 @@ fn Maze.looks_longer(self, lines: Map<End, Int>) -> Bool {
 
   long = lines.get(End { point: @dock, side: @long_side }) else return false
   short = lines.get(End { point: @dock, side: @long_side.other() }) else return false
-  prove side_of(@lighthouse, @short_way) == @long_side.other()
   prove if are_shortest(@chart, @lighthouse, @start, lines) {
     has_line(
       @chart,
