@@ -72,6 +72,7 @@ pub spec fn leads_to(
     and every i in 1..points.size { is_leg(chart, points[i - 1], points[i]) }
 }
 
+// Whether some line to this end has exactly this length.
 pub spec fn has_line(
   chart: Chart,
   lighthouse: Vector,
@@ -114,13 +115,14 @@ spec fn is_within(shortest: Map<End, Int>, end: End, distance: Int) -> Bool {
   shortest.get(end) is some(found) and found <= distance
 }
 
+// An end has been measured at no more than this distance, or a lead that's as good is waiting.
 spec fn is_in_hand(shortest: Map<End, Int>, leads: [Lead], end: End, distance: Int) -> Bool {
   is_within(shortest, end, distance)
     or any lead in leads { lead.end == end and lead.distance <= distance }
 }
 
 // Returns the length of the shortest line from `start` to each point, on each side of the
-// lighthouse.
+// lighthouse, by Dijkstra's method.
 pub fn shortest_lines(chart: Chart, lighthouse: Vector, start: Vector) -> Map<End, Int> {
   claim are_shortest(chart, lighthouse, start, result)
 

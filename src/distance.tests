@@ -2,6 +2,14 @@ import ./sketch { sketch }
 
 expect track_length([Vector(0, 0), Vector(3, 4), Vector(4, 5), Vector(4, 5)]) == 6414
 
+// The claims about lines take this list as given, and would hold with any legs or none.
+test "the legs make up every move of at most three squares each way, and no longer one" {
+  move = Vector(each(-3..4), each(-3..4))
+  ways = legs.count(leg => [1, 2, 3].any(times => leg.times(times) == move))
+  expect ways == if move == zero { 0 } else { 1 }
+  expect legs.size == 32
+}
+
 test "each way around an island has its own length" {
   chart = sketch([
     ".......",

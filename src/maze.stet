@@ -195,26 +195,13 @@ fn Maze.meets_current(self) -> Bool { @long_way.any(point => @chart.currents.has
 fn Maze.looks_longer(self, lines: Map<End, Int>) -> Bool {
   claim if result and are_shortest(@chart, @lighthouse, @start, lines) { has_longer_channel(self) }
 
-  long = lines.get(End { point: @dock, side: @long_side }) else return false
+  long_end = End { point: @dock, side: @long_side }
+  long = lines.get(long_end) else return false
   short = lines.get(End { point: @dock, side: @long_side.other() }) else return false
+  spec short_end = End { point: @dock, side: side_of(@lighthouse, @short_way) }
   prove if are_shortest(@chart, @lighthouse, @start, lines) {
-    has_line(
-      @chart,
-      @lighthouse,
-      @start,
-      End { point: @dock, side: side_of(@lighthouse, @short_way) },
-      short,
-    )
-  }
-
-  prove if are_shortest(@chart, @lighthouse, @start, lines) {
-    every line: Line {
-      if leads_to(@chart, @lighthouse, @start, line, End {
-        point: @dock,
-        side: side_of(@lighthouse, @long_way),
-      }) {
-        length_of(line.points) >= long
-      }
+    has_line(@chart, @lighthouse, @start, short_end, short) and every line: Line {
+      if leads_to(@chart, @lighthouse, @start, line, long_end) { length_of(line.points) >= long }
     }
   }
 

@@ -186,7 +186,7 @@ class Sheet:
         return fewest
 
     def shortest(self, points_after):
-        """Returns the length of the shortest line to the dock on each side of the lighthouse."""
+        """Returns the length of the shortest line to the dock, on each side."""
         leads, lengths = [(0, self.start, False)], {}
         while leads:
             length, at, side = heapq.heappop(leads)
