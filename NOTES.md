@@ -29,3 +29,4 @@
 - A seed is any 64-bit whole number. A fresh one is below a million.
 - `--save` makes its folder if need be, and writes SIZE-SEED.svg and SIZE-SEED-key.svg there,
   replacing any files with those names. It can't be combined with `--key`.
+  If the key can't be written, the puzzle that was just saved stays, and the exit code is 1.

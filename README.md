@@ -30,22 +30,44 @@ a few, and the others much less. The exit code is 2 for a wrong option, and 1 if
 ## What's proved
 
 For every maze that it makes:
-- No move of either course touches land anywhere along its length, not even at a corner.
+- No move of either course touches land anywhere along its length, not even at a corner. No legal
+  move ends off the chart.
 - Each move is the one before, plus the current, changed by at most one square each way. The boat
   starts at rest, and finishes at rest on the dock. Positions and speeds are whole numbers by type.
 - The number of turns is the true minimum, with the currents included: the answer takes that many,
   and no legal course at any speed takes fewer.
 - Every course on the other side of the lighthouse takes at least two turns more, and the key's
   short way is the quickest of them. A course's side is whether it passes due north of the
-  lighthouse an odd or an even number of times.
+  lighthouse an odd or an even number of times. The lighthouse stands inland.
+- The sea has its size's squares, and each current pushes one square across, up or down, or both.
+- The start and the dock are beside a shore, and not on or next to a current.
 
-The answer is also at least 15% longer than the short way. That's checked before a maze is accepted,
-and measuring the lengths is only tested.
+The program checks these before it accepts a maze, and it's proved that no maze that breaks one
+gets through:
+- The answer is at least 15% longer than the short way.
+- Its channel is longer too: every line over water on the answer's side is at least 15% longer than
+  the shortest one on the other side. A line runs between points of the grid, in legs of up to three
+  squares each way. In both rules, each move or leg is rounded down to a thousandth of a square.
+- The number of turns is in its size's range, and a current pushes the answer at least once.
+
+The proofs stop before any SVG is written. They reach the corners of each square's land, which
+enclose exactly what a boat can hit, and the numbers for the key's log, which add up turn by turn.
+They don't show that the program finishes, or that it can't panic. Overflow, indexes and a chart's
+having rows of the right size are checked at run time wherever the compiler hasn't proved them.
 
 ## What's only tested
 
-- That the sheets show the land, currents, courses and numbers that were proved.
-  test/sail_the_sheets.py reads them back from the SVG, and solves each maze again by its own means.
-- That the islands and currents are well formed, and that the long way's channel is itself longer.
+- That the sheets show what was proved. test/sail_the_sheets.py works out where each mark is on the
+  page, and solves 12 mazes again by its own means. It checks the land, the shoreline, the currents,
+  the grid and its numbers, each arrow and its head, the turns' numbers, the log, the figures in the
+  text and the two examples. It doesn't render the page or know how wide a text is, so how the
+  sheets look is left to the eye. The printed rules are only compared with their expected wording.
+- That the answer's side is also the longer one for a string that's pulled tight around the land.
+- That the list of legs is complete, that a sea has no lakes, and that no current pushes straight
+  onto land.
 - That a seed leads to a maze at all. The program grows new seas until one has a good course.
+- That a seed keeps its maze as the program changes, for one seed of each size.
+- That the table above has the program's sizes and ranges.
 - The command line, and saving.
+
+To run it all, use `stet prove --thorough` and `stet test --thorough --scripts`.
