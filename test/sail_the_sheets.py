@@ -22,6 +22,10 @@ import svg
 STEERS = [(x, y) for x in (-1, 0, 1) for y in (-1, 0, 1)]
 LEGS = [(x, y) for x in range(-3, 4) for y in range(-3, 4) if math.gcd(x, y) == 1]
 
+# In millimeters. A browser adds a margin unless a page sets its own, and no printer inks the edge.
+PAPERS = {"A4": (210, 297), "US Letter": (215.9, 279.4)}
+BROWSER_MARGIN, UNPRINTABLE_EDGE = 10, 6.35
+
 # A teacher may print a puzzle today and make its key next term, so these mazes mustn't drift.
 FINGERPRINTS = {
     ("small", 0): "0f23db1c350c",
@@ -115,6 +119,7 @@ class Sheet:
     def __init__(self, *arguments):
         run = subprocess.run([os.environ["PROGRAM"], *arguments], check=True, capture_output=True)
         self.marks = svg.marks(run.stdout)
+        self.size, self.margin = svg.page_setup(run.stdout, BROWSER_MARGIN)
         self.text = " ".join(mark.text for mark in self.marks if mark.tag == "text")
         self.paper = Paper(self.find("sea", "grid"))
         self.start, self.dock, self.lighthouse = (
@@ -294,6 +299,18 @@ def check_page(sheet):
     assert all(max(upper) + 6 < min(lower) for upper, lower in zip(bands, bands[1:]))
 
 
+def check_printing(sheet):
+    """A sheet fits each paper at full size, and all of its marks are where a printer can reach."""
+    [page, *marks] = sheet.marks
+    [_, corner] = page.points
+    for axis, name in enumerate(("width", "height")):
+        size = sheet.size[axis]
+        spots = [sheet.margin + p[axis] / corner[axis] * size for m in marks for p in m.points]
+        for paper, room in PAPERS.items():
+            assert size + 2 * sheet.margin <= room[axis], f"too much {name} for {paper}"
+            assert UNPRINTABLE_EDGE <= min(spots) and max(spots) <= room[axis] - UNPRINTABLE_EDGE
+
+
 def check_examples(puzzle):
     """The dots in each example are where the rules lead, and its caption says what's drawn."""
     for name, pushes in [("calm", []), ("pushed", [(0, 1)])]:
@@ -349,6 +366,7 @@ def check(size, seed):
         check_axes(sheet)
         check_chart(sheet)
         check_page(sheet)
+        check_printing(sheet)
         assert f"{size} sea, seed {seed}" in (mark.text for mark in sheet.marks)
     assert not any(puzzle.find("sea", name) for name in ("solid", "dashed", "turns"))
     assert puzzle.start not in puzzle.edges and puzzle.lighthouse in puzzle.edges

@@ -94,10 +94,22 @@ def marks(source):
             tag = child.tag.split("}")[1]
             if tag == "g":
                 yield from below(lineage + [child])
-            elif tag not in ("title", "clipPath"):
+            elif tag not in ("title", "style", "clipPath"):
                 yield Mark(lineage + [child])
 
     return list(below([ElementTree.fromstring(source)]))
+
+
+def page_setup(source, default_margin):
+    """Returns a page's width and height, and the margin that's printed around it, in millimeters."""
+    root = ElementTree.fromstring(source)
+    size = [float(root.get(name).removesuffix("mm")) for name in ("width", "height")]
+    style = root.findtext("{*}style")
+    if style is None:
+        return size, default_margin
+    rule = re.fullmatch(rf"@page {{ margin: ({NUMBER})(mm)? }}", style)
+    assert rule, f"can't follow {style}"
+    return size, float(rule[1])
 
 
 def middle(points):
