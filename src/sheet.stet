@@ -143,18 +143,24 @@ fn cell(x: Int, y: Int, width: Int, height: Int, kind: Cell, text: Str) -> Html 
 }
 
 fn page(title: Str, name: Str, lead: Str, body: Html) -> Text {
-  svg: Html = """
-    <svg xmlns="http://www.w3.org/2000/svg" width="210mm" height="279mm" viewBox="0 0 {page_width} {page_height}" font-family="Helvetica, Arial, sans-serif" font-size="12" fill="{ink}">
+  content: Html = """
     <title>{title}: {name}</title>
     <rect width="{page_width}" height="{page_height}" fill="#fff"/>
     <text x="{margin}" y="60" font-family="Georgia, serif" font-size="28" font-weight="bold">{title}</text>
     <text x="{page_width - margin}" y="60" text-anchor="end">{name}</text>
     <text x="{margin}" y="83" font-size="14">{lead}</text>
     {body}
+    """
+
+  // The page has its own margins. A browser's would shrink it, and push it onto a second sheet.
+  // Html allows no style inside an svg, so this much is plain text, and has no data in it.
+  """
+    <svg xmlns="http://www.w3.org/2000/svg" width="210mm" height="279mm" viewBox="0 0 {page_width} {page_height}" font-family="Helvetica, Arial, sans-serif" font-size="12" fill="{ink}">
+    <style>@page \{ margin: 0 }</style>
+    {content.xml()}
     </svg>
 
     """
-  svg.xml()
 }
 
 // Scales the chart to the width of the page. `courses` is drawn under the boat and the dock.
