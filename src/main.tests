@@ -74,3 +74,13 @@ test "a reader that goes away ends the tool with 141" with scenarios {
     expect process.wait_for_exit(1m) == 141
   })
 }
+
+test "--save writes both sheets even if nobody reads their names" with scenarios {
+  with_tool(() => {
+    process = start_command("--size small --seed 3 --save out")
+    process.close_output()
+    expect process.wait_for_exit(1m) == 141
+    expect read_file("out/small-3.svg") is not none
+    expect read_file("out/small-3-key.svg") is not none
+  })
+}

@@ -32,4 +32,12 @@ if [ -w /dev/full ]; then
   "$PROGRAM" --size small --seed 3 > /dev/full 2> err || code=$?
   [ "$code" = 1 ]
   [ -s err ]
+
+  # So is a list of names, though the sheets are saved.
+  code=0
+  "$PROGRAM" --size small --seed 3 --save unlisted > /dev/full 2> err || code=$?
+  [ "$code" = 1 ]
+  [ -s err ]
+  [ -s unlisted/small-3.svg ]
+  [ -s unlisted/small-3-key.svg ]
 fi
