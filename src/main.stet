@@ -17,6 +17,13 @@ Options is cli.Cli { size as "--size", save as "--save FOLDER" }
 const fresh_seeds = 1_000_000
 
 fn run(options: Options) {
+  // Printing to a closed pipe ends the program, so no sheet is still to be saved by then.
+  claim before io.save(_, _) { io.with_stdout never called and io.write_stdout never called }
+  claim never uses files except [io.make_folders, io.save]
+
+  // These fail if their output is lost, and a plain print doesn't.
+  claim never uses Console except [io.with_stdout, io.write_stdout]
+
   seed = options.seed else Random.below(fresh_seeds)
   made = maze.make(seed, options.size)
   name = "{options.size.name} sea, seed {seed}"
