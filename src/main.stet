@@ -36,15 +36,19 @@ fn run(options: Options) {
 }
 
 fn save_both(made: Maze, name: Str, folder: cli.File, stem: Str) {
+  (puzzle, key) = ("{stem}.svg", "{stem}-key.svg")
   io.make_folders(folder.path())
-  for (file, svg) in [
-    ("{stem}.svg", sheet.puzzle(made, name)),
-    ("{stem}-key.svg", sheet.key(made, name)),
-  ] {
-    io.save("{folder.path()}/{file}", svg)
-    Console.print("{folder.text().trim_suffix("/")}/{file}")
+  io.save("{folder.path()}/{puzzle}", sheet.puzzle(made, name))
+  io.save("{folder.path()}/{key}", sheet.key(made, name)) catch e {
+    // The puzzle stays, so it's listed. If that fails too, the missing key is what to report.
+    io.write_stdout(listing(folder, puzzle)) catch _ {}
+    fail e
   }
+
+  io.with_stdout(add => for file in [puzzle, key] { add(listing(folder, file)) })
 }
+
+fn listing(folder: cli.File, file: Str) -> Text { "{folder.text().trim_suffix("/")}/{file}\n" }
 
 fn main() -> u8 {
   options = cli.read<Options>("sea-maze") catch e { return cli.report(e) }

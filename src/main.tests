@@ -84,3 +84,12 @@ test "--save writes both sheets even if nobody reads their names" with scenarios
     expect read_file("out/small-3-key.svg") is not none
   })
 }
+
+test "a key that can't be saved is reported even if nobody reads the names" with scenarios {
+  with_tool(() => {
+    write_file("out/small-3-key.svg/in-the-way", "")
+    process = start_command("--size small --seed 3 --save out")
+    process.close_output()
+    expect process.wait_for_exit(1m) == 1 and process.stderr().contains("small-3-key.svg")
+  })
+}
