@@ -17,6 +17,14 @@ grep -q 'small, medium, large' err
 cmp fresh.svg "class/week-1/small-$seed.svg"
 "$PROGRAM" --size small --seed "$seed" --key | cmp - "class/week-1/small-$seed-key.svg"
 
+# The names that are printed are the files' own, even if they aren't UTF-8.
+folder=$(printf 'g\351o')
+if mkdir "$folder" 2> /dev/null; then  # Some file systems have no such names.
+  "$PROGRAM" --size small --seed 3 --save "$folder" > names
+  printf '%s\n' "$folder/small-3.svg" "$folder/small-3-key.svg" | cmp - names
+  [ -s "$folder/small-3-key.svg" ]
+fi
+
 # A fresh seed is below a million, and isn't always the same one.
 for _ in 1 2 3 4; do "$PROGRAM" --size small --save fresh; done > names
 [ "$(grep -Ecx 'fresh/small-[0-9]{1,6}(-key)?\.svg' names)" = 8 ]
