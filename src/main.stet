@@ -1,5 +1,6 @@
 import cli
 import io
+import system
 import ./maze { Maze, Scale }
 import ./sheet
 
@@ -48,7 +49,10 @@ fn save_both(made: Maze, name: Str, folder: cli.File, stem: Str) {
   io.with_stdout(add => for file in [puzzle, key] { add(listing(folder, file)) })
 }
 
-fn listing(folder: cli.File, file: Str) -> Text { "{folder.text().trim_suffix("/")}/{file}\n" }
+// Returns a saved file's line of output. A folder's name needn't be UTF-8.
+fn listing(folder: cli.File, file: Str) -> List<u8> {
+  system.raw_name_bytes("{folder.text().trim_suffix("/")}/{file}\n")
+}
 
 fn main() -> u8 {
   options = cli.read<Options>("sea-maze") catch e { return cli.report(e) }
