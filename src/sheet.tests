@@ -46,3 +46,10 @@ test "the puzzle states each rule that the number of turns depends on" {
     expect printed.contains(rule)
   }
 }
+
+test "the last turn's number isn't put where the short way comes in" {
+  made = maze.make(9, :small)
+  expect made.turns() == 12 and made.short_way.last_items(3)[0] == Vector(13, 1)
+  drawn = key(made, "").replace("\"", "'")
+  expect not drawn.contains("<text x='260.0' y='-16.5'>12<")
+}
