@@ -355,6 +355,16 @@ def check_turn_numbers(key):
         assert label.text == str(turn + 1) and gap < (1.1 if len(move) == 1 else 0.6)
 
 
+def check_numbers_hide_nothing(key):
+    """No turn's number covers the middle of an arrowhead, of another number or of a symbol."""
+    numbers = key.find("turns")
+    middles = [svg.middle(mark.points) for mark in key.find("solid-head") + key.find("dashed-head")]
+    middles += [key.find(name)[0].origin for name in ("boat", "dock")]
+    for number in numbers:
+        others = [other.points[0] for other in numbers if other is not number]
+        assert not any(map(number.covers, middles + others)), f"{number.text} hides something"
+
+
 def check(size, seed):
     print(size, seed, flush=True)
     arguments = ["--size", size, f"--seed={seed}"]
@@ -375,6 +385,7 @@ def check(size, seed):
     check_arrows(key, "solid")
     check_arrows(key, "dashed")
     check_turn_numbers(key)
+    check_numbers_hide_nothing(key)
 
     long_log, long_side, long_length = key.sail("solid")
     short_log, short_side, short_length = key.sail("dashed")
@@ -407,7 +418,7 @@ def check(size, seed):
 if len(sys.argv) == 3:
     cases = [(sys.argv[1], seed) for seed in range(int(sys.argv[2]))]
 else:
-    cases = [("small", seed) for seed in (-(2**63), -1, 0, 1, 2, 2**63 - 1)]
+    cases = [("small", seed) for seed in (-(2**63), -1, 0, 1, 2, 9, 2**63 - 1)]
     cases += [("medium", seed) for seed in range(4)] + [("large", seed) for seed in range(2)]
 for case in cases:
     check(*case)

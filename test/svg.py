@@ -78,12 +78,19 @@ class Mark:
         self.pieces = [[transformed(point, transform) for point in piece] for piece in pieces]
         self.points = [point for piece in self.pieces for point in piece]
         self.origin = transformed((0, 0), transform)
+        self.scale = math.dist(self.origin, transformed((1, 0), transform))
 
     def holds(self, other):
         """Whether all of another mark is inside the rectangle around this one."""
         xs, ys = zip(*self.points)
         west, east, top, bottom = min(xs), max(xs), min(ys), max(ys)
         return all(west <= x <= east and top <= y <= bottom for x, y in other.points)
+
+    def covers(self, spot):
+        """Whether a spot is under this centered number or its outline, going by Arial's digits."""
+        size, outline = float(self.style["font-size"]), float(self.style["stroke-width"])
+        box = (0.56 * size * len(self.text) + outline, 0.72 * size + outline)
+        return all(abs(spot[i] - self.points[0][i]) < box[i] / 2 * self.scale for i in (0, 1))
 
 
 def marks(source):
