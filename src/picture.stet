@@ -193,14 +193,24 @@ pub fn arrow(from: Vector, to: Vector, pen: Pen, setback: Int = 0) -> Html {
 pub fn course(track: [Vector], pen: Pen) -> List<Html> {
   List.filled_by(track.size - 1, i => {
     (from, to) = (track[i], track[i + 1])
-    is_at_symbol = to == track[0] or to == track[track.size - 1]
     if from == to {
-      ring(to, if is_at_symbol { 12 } else { 4 }, pen)
+      ring(to, if is_at_symbol(track, to) { 12 } else { 4 }, pen)
     } else {
-      arrow(from, to, pen, if is_at_symbol { 9 } else { 0 })
+      arrow(from, to, pen, setback_at(track, to))
     }
   })
 }
+
+fn is_at_symbol(track: [Vector], point: Vector) -> Bool {
+  point == track[0] or point == track[track.size - 1]
+}
+
+fn setback_at(track: [Vector], point: Vector) -> Int {
+  if is_at_symbol(track, point) { 9 } else { 0 }
+}
+
+// How far the middle of an arrowhead is from the point of a course that it leads to.
+pub fn head_distance(track: [Vector], point: Vector) -> Int { setback_at(track, point) + 6 }
 
 fn ring(point: Vector, radius: Int, pen: Pen) -> Html {
   """

@@ -55,7 +55,7 @@ pub fn key(maze: Maze, name: Str) -> Text {
   ]
   columns = sailing.log(maze.chart, maze.long_way).map(turn => log_column(turn))
   log = log_table(["Current", "Steering", "Speed", "Position"], columns, 838, 24)
-  drawn = fitted_chart(maze, "{courses}{labels.turn_numbers(maze.long_way)}")
+  drawn = fitted_chart(maze, "{courses}{labels.turn_numbers(maze.long_way, maze.short_way)}")
   page("A Maze With Momentum: Key", name, lead, "{drawn}{paragraph(notes)}{log}")
 }
 
