@@ -9,6 +9,12 @@
   east and squares north.
 - **What is "the longer way around"?** Here each maze has a lighthouse, and a course passes it on
   one side or the other. The side with the shortest line from the start to the dock takes more turns.
+  That line runs between points of the grid. A string that's pulled tight can cut through a winding
+  strait, and by that measure the margin can be under 5% (small, seed 7457), with nothing to keep
+  it above zero. Asking for 15% by string too would change the maze for one or two seeds in 100.
+- **Must the currents change the number of turns?** Here they only have to push the answer once.
+  About two mazes in three would have the same minimum in calm water (small, seed 0). Asking for
+  more would change the maze for those seeds, and sheets already printed would lose their keys.
 
 ## Rules that must always hold
 1. No move touches land anywhere along its length, not even at a corner.
@@ -26,7 +32,10 @@
 - A current pushes one square across, one up or down, or both. The answer is pushed at least once.
 - The start and the dock are beside a shore, and not on or next to a current.
 - If several courses tie for the fewest turns, the key shows one of them.
+- Where the key's two courses make the same move, as in the last turn at rest, only the red one shows.
 - A seed is any 64-bit whole number. A fresh one is below a million.
 - `--save` makes its folder if need be, and writes SIZE-SEED.svg and SIZE-SEED-key.svg there,
   replacing any files with those names. It can't be combined with `--key`.
-  If the key can't be written, the puzzle that was just saved stays, and the exit code is 1.
+  If the key can't be written, the puzzle that was just saved stays and is listed, and the exit code
+  is 1.
+- A closed pipe ends the program quietly with 141, and a `--help` that can't be written with 101.

@@ -24,8 +24,9 @@ that can be done the short way.
 | `medium`, the default | 29 × 24 | 15 to 22 |
 | `large` | 37 × 30 | 20 to 28 |
 
-Each sheet shows its size and seed, which make the same maze again. A large maze takes a second or
-a few, and the others much less. The exit code is 2 for a wrong option, and 1 if writing fails.
+Each sheet shows its size and seed, which make the same maze again. A large maze takes about a
+second, or now and then ten, and the others much less. The exit code is 2 for a wrong option, and 1
+if a sheet or its name can't be written.
 
 ## What's proved
 
@@ -50,24 +51,31 @@ gets through:
   squares each way. In both rules, each move or leg is rounded down to a thousandth of a square.
 - The number of turns is in its size's range, and a current pushes the answer at least once.
 
-The proofs stop before any SVG is written. They reach the corners of each square's land, which
-enclose exactly what a boat can hit, and the numbers for the key's log, which add up turn by turn.
-They don't show that the program finishes, or that it can't panic. Overflow, indexes and a chart's
-having rows of the right size are checked at run time wherever the compiler hasn't proved them.
+It's also proved that `--save` prints nothing until it has finished saving, so a closed pipe can't
+leave a puzzle without its key.
+
+The proofs about a maze stop before any SVG is written. They reach the corners of each square's
+land, which enclose exactly what a boat can hit, and the numbers for the key's log, which add up
+turn by turn. They don't show that the program finishes, or that it can't panic. Overflow, indexes
+and a chart's having rows of the right size are checked at run time wherever the compiler hasn't
+proved them.
 
 ## What's only tested
 
 - That the sheets show what was proved. test/sail_the_sheets.py works out where each mark is on the
-  page, and solves 12 mazes again by its own means. It checks the land, the shoreline, the currents,
+  page, and solves 14 mazes again by its own means. It checks the land, the shoreline, the currents,
   the grid and its numbers, each arrow and its head, the turns' numbers, the log, the figures in the
-  text and the two examples. It doesn't render the page or know how wide a text is, so how the
-  sheets look is left to the eye. The printed rules are only compared with their expected wording.
+  text and the two examples, and that no turn's number hides an arrowhead. It doesn't render the
+  page or know how wide a sentence is, so how the sheets look is left to the eye. The printed rules
+  are only compared with their expected wording.
+- That a sheet fits one page of A4 or US Letter. If Chromium is installed, test/print.sh prints
+  both sheets on US Letter too.
 - That the answer's side is also the longer one for a string that's pulled tight around the land.
 - That the list of legs is complete, that a sea has no lakes, and that no current pushes straight
   onto land.
 - That a seed leads to a maze at all. The program grows new seas until one has a good course.
 - That a seed keeps its maze as the program changes, for one seed of each size.
 - That the table above has the program's sizes and ranges.
-- The command line, and saving.
+- The command line, and the rest of saving.
 
 To run it all, use `stet prove --thorough` and `stet test --thorough --scripts`.
