@@ -34,6 +34,12 @@ for _ in 1 2 3 4; do "$PROGRAM" --size small --save fresh; done > names
 "$PROGRAM" --seed 3 > default.svg
 "$PROGRAM" --seed 3 --size medium | cmp - default.svg
 
+# A seed keeps its sheets, byte for byte.
+both_sheets() { "$PROGRAM" "$@"; "$PROGRAM" "$@" --key; }
+[ "$(both_sheets --size small --seed 9 | cksum)" = "2899745362 103645" ]
+[ "$(both_sheets --size medium --seed 7 | cksum)" = "643186962 148121" ]
+[ "$(both_sheets --size large --seed 0 | cksum)" = "1199474487 196533" ]
+
 # A sheet that can't be printed is a failure.
 if [ -w /dev/full ]; then
   code=0
