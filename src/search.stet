@@ -165,6 +165,13 @@ pub fn Survey.quickest(self, dock: Vector, side: Side) -> List<Vector>? {
   if @visits.has(docked) { @track_to(docked) } else { none }
 }
 
+// Returns the fewest turns in a track that ends with this move, on either side of the lighthouse.
+pub fn Survey.fewest_turns(self, before: Vector, at: Vector) -> Int? {
+  even = @visits.get(Boat { before, at, side: :even })?.turns
+  odd = @visits.get(Boat { before, at, side: :odd })?.turns
+  if even is some(a) and odd is some(b) { min(a, b) } else { even else odd }
+}
+
 spec fn ends_as(lighthouse: Vector, track: [Vector], boat: Boat) -> Bool {
   track.size > 0
     and track[track.size - 1] == boat.at
