@@ -68,6 +68,19 @@ const steers = [
 // One line of a ship's log: `move` is the last turn's move, plus `push`, plus `steer`.
 pub data Turn { from: Vector, push: Vector, steer: Vector, move: Vector, to: Vector }
 
+pub fn Turn.new(chart: Chart, before: Vector, from: Vector, to: Vector) -> Turn {
+  push = chart.push(from)
+  move = to.minus(from)
+  Turn { from, push, steer: move.minus(from.minus(before)).minus(push), move, to }
+}
+
+// Returns where a track's last move began and ended. With no moves, the boat is at rest.
+pub fn last_move(track: [Vector]) -> (Vector, Vector) {
+  require track.size > 0
+
+  (track[max(track.size - 2, 0)], track[track.size - 1])
+}
+
 pub fn log(chart: Chart, track: [Vector]) -> List<Turn> {
   require track.size > 0
   claim result.size == track.size - 1
@@ -89,12 +102,5 @@ pub fn log(chart: Chart, track: [Vector]) -> List<Turn> {
     every turn in result { -1 <= turn.steer.x <= 1 and -1 <= turn.steer.y <= 1 }
   }
 
-  List.filled_by(track.size - 1, i => {
-    from = track[i]
-    to = track[i + 1]
-    last = from.minus(track[max(i - 1, 0)])
-    push = chart.push(from)
-    move = to.minus(from)
-    Turn { from, push, steer: move.minus(last).minus(push), move, to }
-  })
+  List.filled_by(track.size - 1, i => Turn(chart, track[max(i - 1, 0)], track[i], track[i + 1]))
 }
