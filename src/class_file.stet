@@ -1,0 +1,85 @@
+// Reads a class's file, in which each heading picks the maze for the logs below it.
+import ./grid { Vector }
+import ./maze { Scale }
+
+// What a sheet prints to say which maze it is.
+pub data Heading { scale: Scale, seed: Int }
+
+pub fn Heading.text(self) -> Text { "{@scale.name} sea, seed {@seed}" }
+
+pub data StudentLog { name: Text, speeds: List<Vector> }
+
+pub data Section { heading: Heading, logs: List<StudentLog> = [] }
+
+pub table Problem | message: LogLine {
+  not_utf8        | "this isn't UTF-8 text"
+  malformed       | "expected a heading, like `small sea, seed 9`, or a log, like `Ann: (0, -1)`"
+  no_heading      | "this log has no heading above it"
+}
+
+pub data BadLine { number: Int, problem: Problem }
+
+pub data BadFile { lines: List<BadLine> }
+
+const blanks = ascii_set(" \t")
+const byte_order_mark = "\u{feff}"
+const max_digits = 9
+
+// Fails with all of the bad lines, if there are any.
+pub fn parse(file: [u8]) -> List<Section> {
+  var sections = List<Section>(), bad_lines = List<BadLine>(), number = 0
+  for line in (file.strip_prefix(byte_order_mark) else file).split('\n') {
+    number += 1
+    add_line(edit sections, line.strip_suffix("\r") else line) catch problem {
+      bad_lines.push(BadLine { number, problem })
+    }
+  }
+
+  if not bad_lines.is_empty() { fail BadFile { lines: bad_lines } }
+  sections
+}
+
+fn add_line(edit sections: List<Section>, bytes: [u8]) {
+  line = bytes.trim_chars(blanks).utf8() else fail Problem.not_utf8
+  if line.is_empty() { return }
+  if parse_heading(line) is some(heading) {
+    sections.push(Section { heading })
+  } else {
+    log = parse_log(line) else fail Problem.malformed
+    edit section = sections.last() else fail Problem.no_heading
+    section.logs.push(log)
+  }
+}
+
+fn parse_heading(text: Str) -> Heading? {
+  (size, some(seed)) = text.cut_text(" sea, seed ") else return none
+  heading = Heading { scale: try Scale.from_name(size), seed: try seed.to_int() }
+
+  // No sheet spells its seed as +9 or 09.
+  if heading.text() == text { heading } else { none }
+}
+
+fn parse_log(line: Str) -> StudentLog? {
+  (label, some(entries)) = line.cut(':') else return none
+  name = label.trim_chars(blanks)
+  if name.is_empty() or parse_heading(name) is not none { return none }
+
+  var speeds = List<Vector>(), rest = entries
+  while not rest.is_empty() {
+    (entry, some(after)) = rest.cut(')') else return none
+    (x, some(y)) = (try entry.trim_chars(blanks).strip_prefix("(")).cut(',') else return none
+    speeds.push(Vector(try parse_number(x), try parse_number(y)))
+    rest = after
+  }
+
+  StudentLog { name, speeds }
+}
+
+fn parse_number(padded: Str) -> Int? {
+  text = padded.trim_chars(blanks)
+  after_minus = text.strip_prefix("-") else text.strip_prefix("−")
+  digits = after_minus else text
+  if digits.size > max_digits { return none }
+  size = try digits.parse_digits(10)
+  if after_minus is none { size } else { -size }
+}

@@ -1,0 +1,97 @@
+const small_nine = Heading { scale: :small, seed: 9 }
+
+fn bad_lines(file: [u8]) -> List<(Int, Problem)> {
+  _ = parse(file) catch e { return e.lines.map(line => (line.number, line.problem)) }
+  []
+}
+
+test "each log goes under the heading above it, and names and headings may repeat" {
+  ann = StudentLog { name: "Ann", speeds: [Vector(-1, 2), Vector(0, 3)] }
+  blank = StudentLog { name: "Ann", speeds: [] }
+  file = "small sea, seed 9\nAnn: (-1, 2) (0, 3)\nAnn:\nlarge sea, seed -3\nsmall sea, seed 9\nAnn:"
+  expect parse(file) == [
+    Section { heading: small_nine, logs: [ann, blank] },
+    Section { heading: Heading { scale: :large, seed: -3 } },
+    Section { heading: small_nine, logs: [blank] },
+  ]
+}
+
+test "a file with nothing in it has no sections" {
+  expect parse(each("", "\n", "\u{feff}", " \t\r\n\r\n")) == []
+}
+
+test "padding, Windows line ends and a byte order mark are ignored" {
+  file =
+    "\u{feff} small sea, seed 9\t\r\n\r\n\tZoë  O'Neil (4) :(−1,−0)\t( -999999999 ,\t007 ) \r\n"
+  log = StudentLog { name: "Zoë  O'Neil (4)", speeds: [Vector(-1, 0), Vector(-999_999_999, 7)] }
+  expect parse(file) == [Section { heading: small_nine, logs: [log] }]
+}
+
+test "any sheet's heading reads back" (heading: Heading) {
+  expect parse(heading.text()) == [Section { heading }]
+}
+
+test "a heading has to be worded as on the sheet" {
+  line = each(
+    "Small sea, seed 9",
+    "huge sea, seed 9",
+    "small  sea, seed 9",
+    "small sea,seed 9",
+    "small sea, seed",
+    "small sea, seed  9",
+    "small sea, seed +9",
+    "small sea, seed 09",
+    "small sea, seed −9",
+    "small sea, seed 9223372036854775808",
+    "small sea, seed 9: 12 turns",
+    "\u{feff}small sea, seed 9",
+  )
+
+  expect bad_lines("small sea, seed 9\n{line}") == [(2, :malformed)]
+}
+
+test "a name isn't empty or a heading, and has no colon" {
+  line = each(
+    ": (0, 1)",
+    " \t:",
+    "small sea, seed 10:",
+    "small sea, seed 9 : (0, 1)",
+    "A:B: (0, 1)",
+    "Ann (0, 1)",
+  )
+  expect bad_lines("small sea, seed 9\n{line}") == [(2, :malformed)]
+}
+
+test "a speed is two numbers of one to nine digits, in brackets" {
+  speeds = each(
+    "(0.5, 1)",
+    "(+1, 1)",
+    "(- 1, 1)",
+    "(--1, 1)",
+    "(-−1, 1)",
+    "(-, 1)",
+    "(1, )",
+    "(1 1, 1)",
+    "(1)",
+    "()",
+    "(1, 1, 1)",
+    "(0000000001, 1)",
+    "(1, -1234567890)",
+    "(1, 1",
+    "1, 1)",
+    "((1, 1))",
+    "(1, 1), (1, 1)",
+    "(1, 1) x",
+    "x (1, 1)",
+    "(1,\u{a0}1)",
+    "(1, 1)\r(1, 1)",
+  )
+
+  expect bad_lines("small sea, seed 9\nAnn: {speeds}") == [(2, :malformed)]
+}
+
+test "every bad line is named, and blank lines are counted" {
+  file = concat(["Ann:\n\nnonsense\r\nBen:\nsmall sea, seed 9\nZo", [0xeb], ":\nCy:\n \n?"])
+  expect bad_lines(file)
+    == [(1, :no_heading), (3, :malformed), (4, :no_heading), (6, :not_utf8), (9, :malformed)]
+}
