@@ -41,6 +41,13 @@ pub fn Side.after(self, lighthouse: Vector, from: Vector, to: Vector) -> Side {
   if is_north { @other() } else { self }
 }
 
+pub fn side_taken(lighthouse: Vector, track: [Vector]) -> Side {
+  var side = Side.even
+  for turn in 1..track.size { side = side.after(lighthouse, track[turn - 1], track[turn]) }
+
+  side
+}
+
 test "only a move that passes north of the lighthouse changes sides" {
   light = Vector(5, 5)
   expect Side.even.after(light, Vector(3, 7), Vector(7, 4)) == :odd

@@ -7,7 +7,7 @@ import ./distance {
 }
 import ./grid { Vector, zero }
 import ./islands { Archipelago, is_inland }
-import ./lighthouse { Side, side_of }
+import ./lighthouse { Side, side_of, side_taken }
 import ./sailing { is_course }
 import ./search { Survey }
 
@@ -99,6 +99,11 @@ pub fn Maze.short_way_turns(self) -> Int {
   }
 
   @short_way.size - 1
+}
+
+// Whether a course passes the lighthouse on the answer's side.
+pub fn Maze.is_on_long_side(self, course: [Vector]) -> Bool {
+  side_taken(@lighthouse, course) == @long_side
 }
 
 // Some line on the short way's side is so short that every line on the answer's is 15% longer.

@@ -1,0 +1,134 @@
+fn marked(file: Str) -> Text { report(class_file.parse(file)) }
+
+test "a log that docks is told its way, and what each slow turn cost" {
+  file = """
+    small sea, seed 9
+    Key: (-1, -1) (-2, -1) (-3, -2) (-4, -1) (-2, -1) (-1, -2) (0, -2) (1, -3) (2, -2) (2, -1) (1, 0) (0, 0)
+    Tie: (-1, -1) (-2, -2) (-3, -1) (-4, -1) (-2, -1) (-1, -2) (0, -3) (1, -2) (2, -2) (2, -1) (1, 0) (0, 0)
+    Short: (0, -1) (0, -2) (0, -2) (1, -3) (0, -2) (0, -1) (0, -1) (0, -1) (-1, -1) (-2, -1) (-2, -1) (-2, 0) (-1, 0) (0, 0)
+    Late: (0, 0) (-1, -1) (-2, -1) (-3, -2) (-4, -1) (-2, -1) (-1, -2) (0, -2) (1, -3) (2, -2) (2, -1) (1, 0) (0, 0)
+    Overshoots: (-1, -1) (-2, -1) (-3, -2) (-4, -1) (-2, -1) (-1, -2) (0, -2) (1, -3) (2, -2) (2, -1) (2, 0) (1, 0) (0, 0) (-1, 0) (-1, 0) (0, 0)
+    Writes on: (-1, -1) (-2, -1) (-3, -2) (-4, -1) (-2, -1) (-1, -2) (0, -2) (1, -3) (2, -2) (2, -1) (1, 0) (0, 0) (0, 0) (9, 9)
+
+    """
+
+  expect marked(file) == """
+    small sea, seed 9: 12 turns
+    Key: docked in 12 turns, the long way
+    Tie: docked in 12 turns, the long way
+    Short: docked in 14 turns, the short way
+      turn 1 cost 1; best: (-1, -1)
+      turn 2 cost 1; best: (-1, -2) (-1, -1) (-1, 0)
+    Late: docked in 13 turns, the long way
+      turn 1 cost 1; best: (-1, -1)
+    Overshoots: docked in 16 turns, the long way
+      turn 11 cost 4; best: (1, 0)
+    Writes on: docked in 12 turns, the long way
+
+    """
+}
+
+test "a log that breaks a rule is told which, and how to take that turn again" {
+  file = """
+    small sea, seed 9
+    Hard: (-1, -1) (-2, -1) (0, 1) (-2, 0)
+    Corner: (-1, -1) (-2, -1) (-2, -1)
+    Jumps: (-1, -1) (-2, -1) (-3, -2) (-4, -3)
+    Current: (-1, -1) (-2, -1) (-3, -2) (-4, -1) (-5, -1)
+    Never brakes: (-1, -1) (-2, -1) (-3, -2) (-4, -1) (-4, -1) (-3, -1)
+    Straight down: (0, -1) (0, -2) (0, -3) (0, -4) (0, -5)
+    Huge: (999999999, -999999999)
+
+    """
+
+  expect marked(file) == """
+    small sea, seed 9: 12 turns
+    Hard: turn 3 steers by (2, 2)
+      10 to go from turn 3; best: (-3, -2)
+    Corner: turn 3 touches land between (16, 15) and (14, 14)
+      10 to go from turn 3; best: (-3, -2)
+    Jumps: turn 4 touches land between (13, 13) and (9, 10)
+      9 to go from turn 4; best: (-4, -1)
+    Current: turn 5 steers by (-2, 0) in current (1, 0)
+      8 to go from turn 5; best: (-2, -1)
+    Never brakes: turn 6 touches land between (5, 11) and (2, 10)
+      turn 5 left no way to dock; best: (-2, -1)
+    Straight down: turn 4 touches land between (19, 11) and (19, 7)
+      turn 1 cost 1; best: (-1, -1)
+      turn 2 cost 1; best: (-1, -2) (-1, -1) (-1, 0)
+      11 to go from turn 4; best: (1, -2)
+    Huge: turn 1 steers by (999999999, -999999999)
+      12 to go from turn 1; best: (-1, -1)
+
+    """
+}
+
+test "a log that runs out is told how to go on, if it can" {
+  file = """
+    small sea, seed 9
+    Blank:
+    Halfway: (-1, -1) (-2, -1) (-3, -2) (-4, -1) (-2, -1) (-1, -2) (0, -3) (1, -2)
+    Still moving: (-1, -1) (-2, -1) (-3, -2) (-4, -1) (-2, -1) (-1, -2) (0, -2) (1, -3) (2, -2) (2, -1) (1, 0)
+    Too fast: (-1, -1) (-2, -1) (-3, -2) (-4, -1) (-4, 0)
+
+    """
+
+  expect marked(file) == """
+    small sea, seed 9: 12 turns
+    Blank: unfinished at (19, 17)
+      12 to go from turn 1; best: (-1, -1)
+    Halfway: unfinished at (7, 4)
+      4 to go from turn 9; best: (2, -2) (2, -1)
+    Still moving: unfinished at (12, 1)
+      1 to go from turn 12; best: (0, 0)
+    Too fast: unfinished at (5, 12)
+      turn 5 left no way to dock; best: (-2, -1)
+
+    """
+}
+
+test "each heading picks its own maze" {
+  file = """
+    medium sea, seed 7
+    Ann: (0, -1) (1, -1) (2, -2) (1, -3) (0, -4) (1, -3) (1, -2) (2, -1) (3, 0) (4, 1) (5, 1) (3, 1) (2, 2) (1, 3) (0, 2) (-1, 1) (-1, 0) (0, 0)
+    Ben: (0, -1) (0, -1) (0, -1) (1, 0) (2, 1) (3, 1) (3, 1) (2, 0) (2, -1) (3, -1) (2, -1) (1, 0) (0, 1) (1, 1) (2, 1) (2, 0) (1, -1) (0, -2) (0, -2) (-1, -1) (0, 0)
+    small sea, seed 1
+    small sea, seed -3
+    Ann: (-1, 0)
+    small sea, seed 9
+    Ann: (-1, 0)
+
+    """
+
+  expect marked(file) == """
+    medium sea, seed 7: 18 turns
+    Ann: docked in 18 turns, the long way
+    Ben: docked in 21 turns, the short way
+      turn 2 cost 1; best: (1, -2) (1, -1)
+      turn 3 cost 1; best: (1, -2) (1, -1)
+      turn 4 cost 1; best: (1, -2) (1, -1)
+    small sea, seed 1: 14 turns
+    small sea, seed -3: 13 turns
+    Ann: unfinished at (2, 17)
+      12 to go from turn 2; best: (-1, -1)
+    small sea, seed 9: 12 turns
+    Ann: unfinished at (18, 17)
+      turn 1 cost 1; best: (-1, -1)
+      12 to go from turn 2; best: (-2, -1) (-1, -1)
+
+    """
+}
+
+test "the file's order is kept when a heading comes back" {
+  file = "small sea, seed 9\nAnn:\nsmall sea, seed 1\nsmall sea, seed 9\nBen: (-1, -1)\n"
+  expect marked(file) == """
+    small sea, seed 9: 12 turns
+    Ann: unfinished at (19, 17)
+      12 to go from turn 1; best: (-1, -1)
+    small sea, seed 1: 14 turns
+    small sea, seed 9: 12 turns
+    Ben: unfinished at (18, 16)
+      11 to go from turn 2; best: (-2, -2) (-2, -1)
+
+    """
+}
