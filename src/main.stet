@@ -1,23 +1,31 @@
 import cli
 import io
 import system
+import ./class_file { BadFile, Heading }
+import ./marking
 import ./maze { Maze, Scale }
 import ./sheet
 
 // Makes a sea maze for a boat that keeps its speed, and prints it as SVG.
 data Options {
-  seed: Int?,             // which maze to make (default: a new one)
-  size: Scale = :medium,  // how big a sea
-  key: Bool,              // print the answer key in place of the puzzle
-  save: cli.File?,        // save both sheets in this folder, and print their names
-} where not key or save is none, "--save writes the key too, so leave out --key"
+  seed: Int?,       // which maze to make (default: a new one)
+  size: Scale?,     // how big a sea, medium by default
+  key: Bool,        // print the answer key in place of the puzzle
+  save: cli.File?,  // save both sheets in this folder, and print their names
+  mark: cli.File?,  // mark the students' logs in this file, in place of making a sheet
+}
+  where not key or save is none, "--save writes the key too, so leave out --key",
+    mark is none or (seed is none and size is none and not key and save is none),
+    "the file's headings pick the mazes, so --mark takes no other option"
 
-Options is cli.Cli { size as "--size", save as "--save FOLDER" }
+Options is cli.Cli {
+  size as "--size", save as "--save FOLDER", mark as "--mark FILE"
+}
 
 // A fresh seed is short enough to copy from a printed sheet.
 const fresh_seeds = 1_000_000
 
-fn run(options: Options) {
+fn make_sheets(options: Options) {
   // Printing to a closed pipe ends the program, so no sheet is still to be saved by then.
   claim before io.save(_, _) { io.with_stdout never called and io.write_stdout never called }
   claim never uses files except [io.make_folders, io.save]
@@ -26,10 +34,11 @@ fn run(options: Options) {
   claim never uses Console except [io.with_stdout, io.write_stdout]
 
   seed = options.seed else Random.below(fresh_seeds)
-  made = maze.make(seed, options.size)
-  name = "{options.size.name} sea, seed {seed}"
+  scale = options.size else Scale.medium
+  made = maze.make(seed, scale)
+  name = Heading { scale, seed }.text()
   if options.save is some(folder) {
-    save_both(made, name, folder, "{options.size.name}-{seed}")
+    save_both(made, name, folder, "{scale.name}-{seed}")
   } else {
     svg = if options.key { sheet.key(made, name) } else { sheet.puzzle(made, name) }
     io.with_stdout(add => add(svg))
@@ -54,9 +63,30 @@ fn listing(folder: cli.File, file: Str) -> List<u8> {
   system.raw_name_bytes("{folder.text().trim_suffix("/")}/{file}\n")
 }
 
+fn mark_class(file: Path) {
+  claim never uses files except [io.read]
+  claim never uses Console except [io.with_stdout]
+
+  report = marking.report(class_file.parse(io.read(file)))
+  io.with_stdout(add => add(report))
+}
+
+fn run(options: Options) {
+  if options.mark is some(file) { mark_class(file.path()) } else { make_sheets(options) }
+}
+
 fn main() -> u8 {
   options = cli.read<Options>("sea-maze") catch e { return cli.report(e) }
-  run(options) catch e { return io.report(1, "sea-maze: {e}") }
+  run(options) catch e {
+    match e {
+      io.Error(error) => Log.line("sea-maze: {error}")
+      BadFile(bad) => for line in bad.lines {
+        Log.line("sea-maze: line {line.number}: {line.problem.message}")
+      }
+    }
+
+    return 1
+  }
 
   0
 }

@@ -93,3 +93,71 @@ test "a key that can't be saved is reported even if nobody reads the names" with
     expect process.wait_for_exit(1m) == 1 and process.stderr().contains("small-3-key.svg")
   })
 }
+
+test "--mark prints the marks, and exits with 0 however the students did" with scenarios {
+  with_tool(() => {
+    write_file(
+      "class.txt",
+      "\u{feff}  small sea, seed 9 \r\n\r\n\tZoë O'Neil :(−1,−1)( -2 ,\t−1 )  (-3,-2) \r\nTable 4, left: (-0, 00)",
+    )
+    marks = """
+      small sea, seed 9: 12 turns
+      Zoë O'Neil: unfinished at (13, 13)
+        9 to go from turn 4; best: (-4, -1)
+      Table 4, left: unfinished at (19, 17)
+        turn 1 cost 1; best: (-1, -1)
+        12 to go from turn 2; best: (-1, -1)
+
+      """
+    expect run_command("--mark class.txt") == CommandResult { stdout: marks }
+  })
+}
+
+test "an empty file prints nothing" with scenarios {
+  with_tool(() => {
+    write_file("class.txt", "")
+    expect run_command("--mark class.txt") == CommandResult {}
+  })
+}
+
+test "every bad line is named, and nothing is marked" with scenarios {
+  with_tool(() => {
+    write_file(
+      "class.txt",
+      "small sea, seed 9\nAnn: (-1, -1)\n\nBen: (0, -1) (0.5, -2)\nsmall sea, seed 10:\nCy: (0, -1)\n",
+    )
+    expected = "expected a heading, like `small sea, seed 9`, or a log, like `Ann: (0, -1)`"
+    expect run_command("--mark class.txt") == CommandResult {
+      exit_code: 1,
+      stderr: "sea-maze: line 4: {expected}\nsea-maze: line 5: {expected}\n",
+    }
+  })
+}
+
+test "a log with no heading above it is a bad line" with scenarios {
+  with_tool(() => {
+    write_file("class.txt", "Ann: (-1, -1)\nsmall sea, seed 9\n")
+    expect run_command("--mark class.txt") == CommandResult {
+      exit_code: 1,
+      stderr: "sea-maze: line 1: this log has no heading above it\n",
+    }
+  })
+}
+
+test "a class's file that can't be read is a failure" with scenarios {
+  with_tool(() => {
+    write_file("folder/class.txt", "")
+    name = each("missing.txt", "folder")
+    failed = run_command("--mark {name}")
+    expect failed.exit_code == 1 and failed.stdout == "" and failed.stderr.contains(name)
+  })
+}
+
+test "--mark takes no other option, even at its default" with scenarios {
+  with_tool(() => {
+    write_file("class.txt", "small sea, seed 9\n")
+    refused =
+      run_command("--mark class.txt {each("--seed 9", "--size medium", "--key", "--save out")}")
+    expect refused.exit_code == 2 and refused.stdout == "" and refused.stderr.contains("--mark")
+  })
+}
