@@ -415,11 +415,12 @@ def check(size, seed):
         assert abs(key.number(pattern) - length) <= 0.05 + 0.001 * turns
 
 
-if len(sys.argv) == 3:
-    cases = [(sys.argv[1], seed) for seed in range(int(sys.argv[2]))]
-else:
-    # On the keys for 9 and 34, the two courses leave little room for the turns' numbers.
-    cases = [("small", seed) for seed in (-(2**63), -1, 0, 1, 2, 9, 34, 2**63 - 1)]
-    cases += [("medium", seed) for seed in range(4)] + [("large", seed) for seed in range(2)]
-for case in cases:
-    check(*case)
+if __name__ == "__main__":
+    if len(sys.argv) == 3:
+        cases = [(sys.argv[1], seed) for seed in range(int(sys.argv[2]))]
+    else:
+        # On the keys for 9 and 34, the two courses leave little room for the turns' numbers.
+        cases = [("small", seed) for seed in (-(2**63), -1, 0, 1, 2, 9, 34, 2**63 - 1)]
+        cases += [("medium", seed) for seed in range(4)] + [("large", seed) for seed in range(2)]
+    for case in cases:
+        check(*case)
