@@ -13,6 +13,10 @@ pub spec fn keeps_momentum(chart: Chart, before: Vector, at: Vector, to: Vector)
     and -1 <= (to.y - at.y) - (at.y - before.y) - push.y <= 1
 }
 
+pub spec fn is_move(from: Vector, speed: Vector, to: Vector) -> Bool {
+  to.x == from.x + speed.x and to.y == from.y + speed.y
+}
+
 // Where the boat was a turn earlier. It starts at rest, as if it had been there all along.
 pub spec fn point_before(track: [Vector], turn: Int) -> Vector {
   require 0 <= turn < track.size
