@@ -87,6 +87,39 @@ pub proof fn moves_end_on_the_chart(chart: Chart, from: Vector, to: Vector) {
   prove is_during_move(arrival) and not is_aground(chart.tile(corner), corner, from, to, arrival)
 }
 
+pub proof fn moves_can_be_reversed(chart: Chart, from: Vector, to: Vector) {
+  require stays_afloat(chart, from, to)
+  claim stays_afloat(chart, to, from)
+
+  prove every corner: Vector { misses(chart.tile(corner), corner, to, from) } by {
+    misses_both_ways(chart.tile(corner), corner, from, to)
+  }
+}
+
+proof fn misses_both_ways(tile: Tile, corner: Vector, from: Vector, to: Vector) {
+  require misses(tile, corner, from, to)
+  claim misses(tile, corner, to, from)
+
+  prove every time: Fraction {
+    if is_during_move(time) { not is_aground(tile, corner, to, from, time) }
+  } by {
+    rest = Fraction { ..time, numerator: time.denominator - time.numerator }
+    prove is_during_move(rest) and not is_aground(tile, corner, from, to, rest)
+  }
+}
+
+pub proof fn moves_begin_on_water(chart: Chart, from: Vector, to: Vector) {
+  require stays_afloat(chart, from, to)
+  claim stays_afloat(chart, from, from)
+
+  prove every corner: Vector { misses(chart.tile(corner), corner, from, from) } by {
+    departure = Fraction { numerator: 0, denominator: 1 }
+    prove misses(chart.tile(corner), corner, from, to)
+    prove is_during_move(departure)
+      and not is_aground(chart.tile(corner), corner, from, to, departure)
+  }
+}
+
 pub fn Chart.is_water(self, point: Vector) -> Bool { @is_clear(point, point) }
 
 // Returns every point where a boat can float.

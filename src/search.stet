@@ -172,6 +172,50 @@ pub fn Survey.fewest_turns(self, before: Vector, at: Vector) -> Int? {
   if even is some(a) and odd is some(b) { min(a, b) } else { even else odd }
 }
 
+// A move that was reached is the start, or a legal turn after one that was reached sooner.
+pub proof fn reached_moves_lead_back(survey: Survey, at: Vector, to: Vector, turns: Int) {
+  require survey.fewest_turns(at, to) == turns
+  claim turns >= 0 and (turns == 0) == (at == survey.start and to == survey.start)
+  claim turns == 0 or any before: Vector {
+    is_legal_move(survey.chart, before, at, to)
+      and survey.fewest_turns(before, at) is some(earlier)
+      and earlier < turns
+  }
+
+  visit = survey.visits[quickest_boat(survey, at, to)]
+  prove turns == 0
+    or (survey.fewest_turns(visit.previous.before, at) is some(earlier) and earlier < turns)
+}
+
+// Each legal turn after a move that was reached is reached too, at most one turn later.
+pub proof fn legal_moves_are_reached(
+  survey: Survey,
+  before: Vector,
+  at: Vector,
+  to: Vector,
+  turns: Int,
+) {
+  require survey.fewest_turns(before, at) == turns, is_legal_move(survey.chart, before, at, to)
+  claim survey.fewest_turns(at, to) is some(later) and later <= turns + 1
+
+  boat = quickest_boat(survey, before, at)
+  side = if crosses_beam(survey.lighthouse, at, to) { boat.side.other() } else { boat.side }
+  prove is_step(survey.chart, survey.lighthouse, boat, Boat { before: at, at: to, side })
+}
+
+pub proof fn the_start_is_reached(survey: Survey) {
+  claim survey.fewest_turns(survey.start, survey.start) == 0
+}
+
+spec fn quickest_boat(survey: Survey, before: Vector, at: Vector) -> Boat {
+  even = Boat { before, at, side: :even }
+  if survey.visits.get(even)?.turns == survey.fewest_turns(before, at) {
+    even
+  } else {
+    Boat { ..even, side: :odd }
+  }
+}
+
 spec fn ends_as(lighthouse: Vector, track: [Vector], boat: Boat) -> Bool {
   track.size > 0
     and track[track.size - 1] == boat.at
