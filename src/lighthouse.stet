@@ -42,6 +42,8 @@ pub fn Side.after(self, lighthouse: Vector, from: Vector, to: Vector) -> Side {
 }
 
 pub fn side_taken(lighthouse: Vector, track: [Vector]) -> Side {
+  claim result == side_of(lighthouse, track)
+
   var side = Side.even
   for turn in 1..track.size { side = side.after(lighthouse, track[turn - 1], track[turn]) }
 

@@ -1,26 +1,86 @@
 // Marks a class's logs, and words the report.
-import ./advice { Note }
+import ./advice { Note, cost_of, is_true, needs_note }
 import ./class_file { Heading, Section }
 import ./grid { Vector, zero }
+import ./lighthouse { side_of }
 import ./maze { Maze }
-import ./pilot { Pilot }
-import ./voyage { Voyage }
+import ./pilot {
+  Pilot, is_best_move, nothing_docks_sooner, only_a_docked_boat_is_done, there_is_a_best_move,
+  to_go_after,
+}
+import ./sailing { is_course, is_legal_track, point_before }
+import ./voyage { Voyage, follows }
 
 // Marks the logs for one maze.
 type Marker { maze: Maze, pilot: Pilot }
+  claim identical(@pilot.chart, @maze.chart) and @pilot.dock == @maze.dock
 
 data Mark { voyage: Voyage, is_long_way: Bool, notes: List<Note> }
 
 fn Marker.new(maze: Maze) -> Marker {
+  claim identical(result.maze, maze)
+
   Marker { maze, pilot: Pilot(maze.chart, maze.lighthouse, maze.dock) }
 }
 
 fn Marker.mark(self, speeds: [Vector]) -> Mark {
+  spec track = result.voyage.track
+  claim is_legal_track(@maze.chart, track) and track[0] == @maze.start and follows(track, speeds)
+  claim (result.voyage.ending is :docked) == any course: List<Vector> {
+    is_course(@maze.chart, @maze.start, @maze.dock, course) and follows(course, speeds)
+  }
+
+  claim result.is_long_way
+    == (side_of(@maze.lighthouse, track) == side_of(@maze.lighthouse, @maze.long_way))
+  claim every note in result.notes { is_true(@pilot, track, note) }
+  claim every turn in 1..track.size + 1 {
+    if needs_note(@pilot, track, turn) {
+      any note in result.notes { note.turn == turn }
+    }
+  }
+
+  // A docked log's costs add up to its turns beyond the printed minimum.
+  claim if result.voyage.ending is :docked {
+    result.notes.sum(note => cost_of(note)) == (track.size - 1) - @maze.turns()
+  }
+
   sailed = voyage.sail(@maze.chart, @maze.start, @maze.dock, speeds)
+  proof the_start_has_the_printed_turns_to_go(self)
+  proof only_a_docked_boat_is_done(@pilot, @maze.dock, @maze.dock)
   Mark {
     voyage: sailed,
     is_long_way: @maze.is_on_long_side(sailed.track),
     notes: advice.notes(@pilot, sailed.track),
+  }
+}
+
+proof fn the_start_has_the_printed_turns_to_go(marker: Marker) {
+  claim marker.pilot.turns_to_go(marker.maze.start, marker.maze.start) == marker.maze.turns()
+
+  nothing_docks_sooner(marker.pilot, marker.maze.start, marker.maze.long_way, 0)
+  if to_go_after(marker.pilot, marker.maze.long_way, 0) is some(to_go) {
+    advice_never_beats_the_answer(marker, [marker.maze.start], to_go)
+  }
+}
+
+// If it did, following it would make a course that's quicker than the answer.
+proof fn advice_never_beats_the_answer(marker: Marker, track: [Vector], to_go: Int) {
+  require is_legal_track(marker.maze.chart, track), track[0] == marker.maze.start
+  require to_go_after(marker.pilot, track, track.size - 1) == to_go
+  decreases to_go
+  claim track.size + to_go >= marker.maze.long_way.size
+
+  (before, at) = (point_before(track, track.size - 1), track[track.size - 1])
+  only_a_docked_boat_is_done(marker.pilot, before, at)
+  if to_go > 0 {
+    there_is_a_best_move(marker.pilot, before, at, to_go)
+    prove every to: Vector {
+      if is_best_move(marker.pilot, before, at, to) {
+        track.size + to_go >= marker.maze.long_way.size
+      }
+    } by {
+      advice_never_beats_the_answer(marker, track + [to], to_go - 1)
+    }
   }
 }
 

@@ -103,6 +103,8 @@ pub fn Maze.short_way_turns(self) -> Int {
 
 // Whether a course passes the lighthouse on the answer's side.
 pub fn Maze.is_on_long_side(self, course: [Vector]) -> Bool {
+  claim result == (side_of(@lighthouse, course) == side_of(@lighthouse, @long_way))
+
   side_taken(@lighthouse, course) == @long_side
 }
 
