@@ -138,6 +138,21 @@ pub proof fn nothing_docks_sooner(pilot: Pilot, start: Vector, course: [Vector],
   }
 }
 
+// A move that no course could have bettered is never left out of the advice.
+pub proof fn a_quickest_finish_is_advised(
+  pilot: Pilot,
+  start: Vector,
+  course: [Vector],
+  turn: Int,
+) {
+  require is_course(pilot.chart, start, pilot.dock, course), 0 < turn < course.size
+  require to_go_after(pilot, course, turn - 1) is some(to_go) and to_go == course.size - turn
+  claim is_best_move(pilot, point_before(course, turn - 1), course[turn - 1], course[turn])
+
+  nothing_docks_sooner(pilot, start, course, turn)
+  no_turn_of_a_track_gains_time(pilot, course, turn)
+}
+
 pub proof fn no_turn_of_a_track_gains_time(pilot: Pilot, track: [Vector], turn: Int) {
   require is_legal_track(pilot.chart, track), 0 < turn < track.size
   claim if to_go_after(pilot, track, turn) is some(left) {
