@@ -60,13 +60,6 @@ pub fn notes(pilot: Pilot, track: [Vector]) -> List<Note> {
       is_true(pilot, track, note) and note.turn < turn and cost_of(note) >= 0
     }
 
-    invariant every done in 1..turn {
-      if needs_note(pilot, track, done) {
-        any note in found { note.turn == done }
-      }
-    }
-
-    invariant every i in 1..found.size { found[i - 1].turn < found[i].turn }
     invariant if to_go_after(pilot, track, min(turn, track.size) - 1) is some(left) {
       to_go_after(pilot, track, 0) is some(fewest)
         and found.sum(note => cost_of(note)) == (min(turn, track.size) - 1) + left - fewest

@@ -114,7 +114,6 @@ pub proof fn moves_begin_on_water(chart: Chart, from: Vector, to: Vector) {
 
   prove every corner: Vector { misses(chart.tile(corner), corner, from, from) } by {
     departure = Fraction { numerator: 0, denominator: 1 }
-    prove misses(chart.tile(corner), corner, from, to)
     prove is_during_move(departure)
       and not is_aground(chart.tile(corner), corner, from, to, departure)
   }

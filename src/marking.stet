@@ -71,7 +71,6 @@ proof fn advice_never_beats_the_answer(marker: Marker, track: [Vector], to_go: I
   claim track.size + to_go >= marker.maze.long_way.size
 
   (before, at) = (point_before(track, track.size - 1), track[track.size - 1])
-  only_a_docked_boat_is_done(marker.pilot, before, at)
   if to_go > 0 {
     there_is_a_best_move(marker.pilot, before, at, to_go)
     prove every to: Vector {

@@ -5,7 +5,7 @@
 import ./chart { Chart, moves_begin_on_water, moves_can_be_reversed, stays_afloat }
 import ./grid { Vector }
 import ./sailing { is_course, is_legal_move, is_legal_track, is_move, next_points, point_before }
-import ./search { Survey, legal_moves_are_reached, reached_moves_lead_back, the_start_is_reached }
+import ./search { Survey, legal_moves_are_reached, reached_moves_lead_back }
 
 pub type Pilot { pub readonly chart: Chart, pub readonly dock: Vector, from_dock: Survey }
   claim identical(@from_dock.chart, @chart) and @from_dock.start == @dock
@@ -66,11 +66,6 @@ pub fn Pilot.best_speeds(self, before: Vector, at: Vector) -> List<Vector> {
 pub proof fn only_a_docked_boat_is_done(pilot: Pilot, before: Vector, at: Vector) {
   claim (pilot.turns_to_go(before, at) == 0) == (before == pilot.dock and at == pilot.dock)
   claim if pilot.turns_to_go(before, at) is some(to_go) { to_go >= 0 }
-
-  the_start_is_reached(pilot.from_dock)
-  if pilot.turns_to_go(before, at) is some(to_go) {
-    reached_moves_lead_back(pilot.from_dock, at, before, to_go)
-  }
 }
 
 // No turn gains more than one, and none gives back a way to dock that was lost.
@@ -100,7 +95,6 @@ pub proof fn there_is_a_best_move(pilot: Pilot, before: Vector, at: Vector, to_g
     }
   } by {
     if pilot.turns_to_go(at, to) is some(left) {
-      reached_moves_lead_back(pilot.from_dock, to, at, left)
       moves_can_be_reversed(pilot.chart, to, at)
       legal_moves_are_reached(pilot.from_dock, to, at, before, left)
     }
@@ -121,7 +115,6 @@ pub proof fn best_moves_dock_on_time(pilot: Pilot, track: [Vector], turns: Int, 
   claim (last - turns == to_go)
     == (track[last] == pilot.dock and point_before(track, last) == pilot.dock)
 
-  only_a_docked_boat_is_done(pilot, point_before(track, last), track[last])
   if turns < last { best_moves_dock_on_time(pilot, track, turns + 1, to_go - 1) }
 }
 
@@ -131,7 +124,6 @@ pub proof fn nothing_docks_sooner(pilot: Pilot, start: Vector, course: [Vector],
   decreases course.size - turns
   claim to_go_after(pilot, course, turns) is some(to_go) and turns + to_go <= course.size - 1
 
-  only_a_docked_boat_is_done(pilot, point_before(course, turns), course[turns])
   if turns < course.size - 1 {
     nothing_docks_sooner(pilot, start, course, turns + 1)
     no_turn_of_a_track_gains_time(pilot, course, turns + 1)

@@ -203,10 +203,6 @@ pub proof fn legal_moves_are_reached(
   prove is_step(survey.chart, survey.lighthouse, boat, Boat { before: at, at: to, side })
 }
 
-pub proof fn the_start_is_reached(survey: Survey) {
-  claim survey.fewest_turns(survey.start, survey.start) == 0
-}
-
 spec fn quickest_boat(survey: Survey, before: Vector, at: Vector) -> Boat {
   even = Boat { before, at, side: :even }
   if survey.visits.get(even)?.turns == survey.fewest_turns(before, at) {

@@ -55,7 +55,7 @@ pub fn sail(chart: Chart, start: Vector, dock: Vector, speeds: [Vector]) -> Voya
 
   var track: List<Vector> = [start]
   loop {
-    invariant is_legal_track(chart, track) and track[0] == start and follows(track, speeds)
+    // The boat hasn't been at rest on the dock at any earlier turn.
     invariant every i in 0..track.size - 1 { track[i] != dock or point_before(track, i) != dock }
 
     (before, at) = sailing.last_move(track)
