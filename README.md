@@ -17,6 +17,7 @@ that can be done the short way.
     ./sea-maze --seed 7 > maze.svg             # the puzzle for a seed
     ./sea-maze --seed 7 --key > key.svg        # its key
     ./sea-maze --size small --save mazes
+    ./sea-maze --mark class.txt                # mark a class's logs
 
 | `--size` | Squares | Turns |
 |-|-|-|
@@ -27,6 +28,37 @@ that can be done the short way.
 Each sheet shows its size and seed, which make the same maze again. A large maze takes about a
 second, or now and then ten, and the others much less. The exit code is 2 for a wrong option, and 1
 if a sheet or its name can't be written.
+
+## Marking a class
+
+Many courses tie, so a right answer seldom matches the key. Type the logs into a UTF-8 file, under
+a heading that's worded as on the sheet. A log is a name, a colon and each turn's speed. A file can
+have any number of headings.
+
+    small sea, seed 9
+    Ann: (0, 0) (-1, -1) (-2, -1) (-3, -2) (-4, -1) (-2, -1) (-1, -2) (0, -2) (1, -3) (2, -2) (2, -1) (1, 0) (0, 0)
+    Ben: (-1, -1) (-2, -1) (-3, -2) (-4, -1) (-5, -1)
+    Cy: (-1, -1) (-2, -1) (-3, -2) (-4, -1) (-4, -1) (-3, -1)
+    Di:
+
+`--mark` sails each log, and says how it ended and which turns lost time:
+
+    small sea, seed 9: 12 turns
+    Ann: docked in 13 turns, the long way
+      turn 1 cost 1; best: (-1, -1)
+    Ben: turn 5 steers by (-2, 0) in current (1, 0)
+      8 to go from turn 5; best: (-2, -1)
+    Cy: turn 6 touches land between (5, 11) and (2, 10)
+      turn 5 left no way to dock; best: (-2, -1)
+    Di: unfinished at (19, 17)
+      12 to go from turn 1; best: (-1, -1)
+
+A boat's turns to go are the fewest in which it could still dock, by either side. A turn's best
+speeds are all the legal ones that lower that by one, and its cost is the turns that it lost.
+
+The exit code is 0 however the students did. It's 1 if the file can't be read, if the marks can't be
+written, or if the file has bad lines. Then each bad line is named, and nothing is marked. Each maze
+is made once, which takes most of the time.
 
 ## What's proved
 
@@ -51,6 +83,21 @@ gets through:
   squares each way. In both rules, each move or leg is rounded down to a thousandth of a square.
 - The number of turns is in its size's range, and a current pushes the answer at least once.
 
+For every list of speeds that's marked on a maze:
+- It's called docked exactly when its first speeds follow the rules to rest on the dock, and it
+  stops at the first turn that does. It's called the long way exactly when it's on the answer's side.
+- A turn that's blamed for its steering or for touching land did break that rule, and steering comes
+  first. A log is only unfinished if all of its speeds were legal.
+- Following any best speeds docks in exactly the turns to go, and there's always one to follow until
+  then. Nothing docks sooner, and no best speed is left out. A boat that's told it has no way to
+  dock has none.
+- Each legal turn that wasn't best has a note with the right cost and best speeds, until there's no
+  way to dock. So does the next turn of a boat that could still dock. There are no other notes, and
+  they're in turn order.
+- No cost is negative, and a docked log's costs add up to its turns beyond the printed minimum.
+
+Those proofs begin after the file is read, and stop before the marks are put into words.
+
 It's also proved that `--save` prints nothing until it has finished saving, so a closed pipe can't
 leave a puzzle without its key.
 
@@ -74,7 +121,10 @@ proved them.
 - That the list of legs is complete, that a sea has no lakes, and that no current pushes straight
   onto land.
 - That a seed leads to a maze at all. The program grows new seas until one has a good course.
-- That a seed keeps its maze as the program changes, for one seed of each size.
+- That a seed keeps its maze and its sheets as the program changes, for one seed of each size.
+- Reading a class's file, giving each log its heading's maze, the order of the logs and of the best
+  speeds, and the wording of the marks. test/mark_a_class.py marks 2,000 made-up logs on five mazes
+  from the sheets alone, and compares every line. It also times 300 logs against one.
 - That the table above has the program's sizes and ranges.
 - The command line, and the rest of saving.
 

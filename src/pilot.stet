@@ -1,7 +1,8 @@
 // Knows the quickest way to the dock from any position and speed.
 //
 // The rules of sailing are the same when time runs backward, so one survey that starts at the dock
-// finds every way there. A boat is given by its last move, which was from `before` to `at`.
+// finds every way there. A boat is given by its last move, from `before` to `at`, which has to have
+// been clear of land.
 import ./chart { Chart, moves_begin_on_water, moves_can_be_reversed, stays_afloat }
 import ./grid { Vector }
 import ./sailing { is_course, is_legal_move, is_legal_track, is_move, next_points, point_before }
