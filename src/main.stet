@@ -25,13 +25,19 @@ Options is cli.Cli {
 // A fresh seed is short enough to copy from a printed sheet.
 const fresh_seeds = 1_000_000
 
-fn make_sheets(options: Options) {
+fn run(options: Options) {
   // Printing to a closed pipe ends the program, so no sheet is still to be saved by then.
   claim before io.save(_, _) { io.with_stdout never called and io.write_stdout never called }
-  claim never uses files except [io.make_folders, io.save]
+  claim never uses files except [io.read, io.make_folders, io.save]
 
   // These fail if their output is lost, and a plain print doesn't.
   claim never uses Console except [io.with_stdout, io.write_stdout]
+
+  if options.mark is some(file) { mark_class(file.path()) } else { make_sheets(options) }
+}
+
+fn make_sheets(options: Options) {
+  claim never uses files except [io.make_folders, io.save]
 
   seed = options.seed else Random.below(fresh_seeds)
   scale = options.size else Scale.medium
@@ -65,14 +71,9 @@ fn listing(folder: cli.File, file: Str) -> List<u8> {
 
 fn mark_class(file: Path) {
   claim never uses files except [io.read]
-  claim never uses Console except [io.with_stdout]
 
   report = marking.report(class_file.parse(io.read(file)))
   io.with_stdout(add => add(report))
-}
-
-fn run(options: Options) {
-  if options.mark is some(file) { mark_class(file.path()) } else { make_sheets(options) }
 }
 
 fn main() -> u8 {
