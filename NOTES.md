@@ -1,10 +1,10 @@
 # Notes
 
 ## Open questions about the spec
-- **Is `small sea, seed 09` a heading?** Here it isn't. A heading is exactly what a sheet prints, so
-  its seed has no `+`, no leading zero and no `−`, and its words have no capitals or extra spaces.
-- **May a class's file be in another encoding?** Here it's UTF-8. A line that isn't is named as a
-  bad line, and nothing is marked.
+- **What should `--calm` do when the longer way isn't quicker without the currents?** For about one
+  seed in six it ties (small, seed 25) or is slower (small, seed 9: 13 turns against 11). The land,
+  boat and dock can't move, so any calm sheet would break rule 6. Here such a seed has no calm maze,
+  and is refused. Offering them all would take an exception to rule 6, and new words for the key.
 
 ## Rules that must always hold
 1. No move touches land anywhere along its length, not even at a corner.
@@ -12,13 +12,15 @@
 3. The boat starts at rest, and finishes at rest on the dock.
 4. Positions and speeds are whole numbers.
 5. Nobody can beat the printed number of turns, currents included, and the key's course meets it.
-6. The longer way around is quicker.
+6. The longer way around is quicker, in calm water too.
 7. The sheets show exactly the land, the currents and the course that were searched.
 8. A log is called docked exactly when it follows the sheet's rules to rest on the dock.
 9. The advice is true: following any best speeds docks in exactly the turns to go, nothing docks
    sooner, and no best speed is left out. So a docked log's costs add up to its turns beyond the
    printed minimum.
 10. Every seed keeps its maze and its sheets.
+11. A calm sheet has the same land, lighthouse, boat and dock as the ordinary sheet of its size and
+    seed, and no current.
 
 ## Other rules
 - "At rest" means that the last move is (0, 0), made on the dock, and that move counts as a turn.
@@ -31,8 +33,8 @@
 - Land surrounds every sea, so a boat can't leave the chart.
 - There is no speed limit.
 - Land is whole squares and half squares, and its shore counts as land.
-- A current pushes one square across, one up or down, or both. The answer is pushed at least once,
-  but the minimum may be the same in calm water.
+- A current pushes one square across, one up or down, or both. An ordinary maze's answer is pushed
+  at least once, but the minimum may be the same in calm water.
 - The start and the dock are beside a shore, and not on or next to a current.
 - If several courses tie for the fewest turns, the key shows one of them.
 - Where the key's two courses make the same move, as in the last turn at rest, only the red one shows.
@@ -43,8 +45,26 @@
   is 1.
 - A closed pipe ends the program quietly with 141, and a `--help` that can't be written with 101.
 
+### Calm water
+- A seed has a calm maze if both ways can be sailed in calm water, and the longer one is quicker by
+  a turn or more. The ordinary margins, of two turns and a course that's 15% longer, aren't needed.
+- `--calm` with any other seed prints and saves nothing, says why, and exits with 1. A fresh seed is
+  drawn again until it has a calm maze.
+- A calm maze's turns may be outside its size's range. Both logs widen to hold them, and the blank
+  one has at least two turns to spare.
+- A calm sheet neither shows nor mentions currents. Its rules are numbered 1 to 5.
+- The short way's course may swing so wide that it's no shorter than the answer (medium, seed 147).
+  Then the key doesn't say "only" before its length.
+- Its name is `SIZE calm sea, seed SEED`, and its files are SIZE-calm-SEED.svg and
+  SIZE-calm-SEED-key.svg.
+
 ### Marking
-- `--mark` can't be combined with `--seed`, `--size`, `--key` or `--save`.
+- `--mark` can't be combined with `--seed`, `--size`, `--calm`, `--key` or `--save`.
+- A class's file is UTF-8. A line that isn't is a bad line.
+- A heading is exactly what a sheet prints, so its seed has no `+`, no leading zero and no `−`, and
+  its words have no capitals or extra spaces. Calm and ordinary headings may be mixed.
+- A calm heading whose seed has no calm maze is a bad line. That takes making the maze, so it's only
+  named once the file has no other kind of bad line.
 - A name isn't empty or a heading, has no colon, and may repeat. It's printed as it was written.
 - A speed's numbers have one to nine digits, perhaps after `-` or `−`. Minus is printed as `-`.
 - Blank lines, Windows line ends, a leading byte order mark, and spaces and tabs around a heading,
