@@ -32,6 +32,8 @@ pub fn Chart.push(self, point: Vector) -> Vector {
   @currents.get(point) else zero
 }
 
+pub fn Chart.without_currents(self) -> Chart { Chart { ..self, currents: Map() } }
+
 // The rule for land: at no time in the move is the boat aground in any square.
 pub spec fn stays_afloat(chart: Chart, from: Vector, to: Vector) -> Bool {
   every corner: Vector { misses(chart.tile(corner), corner, from, to) }

@@ -18,7 +18,7 @@ pub table Scale | width: Size | height: Size | currents: Size | min_turns: Int |
   large         | 37          | 30           | 6              | 20             | 28
 }
 
-// The long way is at least this much longer, so that anyone can see that it is.
+// With the currents, the long way is at least this much longer, so that anyone can see that it is.
 const min_detour_percent = 15
 
 // And it saves at least this many turns.
@@ -39,9 +39,8 @@ pub type Maze {
   claim side_of(@lighthouse, @long_way) == @long_side
   claim side_of(@lighthouse, @short_way) != @long_side
 
-  // The long way really is longer, and takes fewer turns.
-  claim length_of(@long_way) * 100 >= length_of(@short_way) * 115
-  claim @short_way.size >= @long_way.size + 2
+  // The long way takes fewer turns.
+  claim @short_way.size > @long_way.size
 
   // No course beats the answer, and none on the other side beats the short way.
   claim every rival: List<Vector> {
@@ -51,6 +50,12 @@ pub type Maze {
     }
   }
 
+// The answer is 15% longer than the short way, and saves two turns. In calm water it may not.
+spec fn has_wide_margins(maze: Maze) -> Bool {
+  length_of(maze.long_way) * 100 >= length_of(maze.short_way) * 115
+    and maze.short_way.size >= maze.long_way.size + 2
+}
+
 // Returns the maze with this dock, if the quicker side of the lighthouse has the longer course.
 fn Maze.of(survey: Survey, dock: Vector) -> Maze? {
   claim if result is some(maze) {
@@ -58,6 +63,7 @@ fn Maze.of(survey: Survey, dock: Vector) -> Maze? {
       and maze.lighthouse == survey.lighthouse
       and maze.start == survey.start
       and maze.dock == dock
+      and has_wide_margins(maze)
   }
 
   even = try survey.quickest(dock, :even)
@@ -94,7 +100,7 @@ pub fn Maze.short_way_turns(self) -> Int {
   claim every rival: List<Vector> {
     if is_course(@chart, @start, @dock, rival)
         and side_of(@lighthouse, rival) != side_of(@lighthouse, @long_way) {
-      rival.size - 1 >= result >= @turns() + 2
+      rival.size - 1 >= result > @turns()
     }
   }
 
@@ -125,7 +131,7 @@ spec fn has_longer_channel(maze: Maze) -> Bool {
 pub fn make(seed: Int, scale: Scale) -> Maze {
   claim result.chart.width == scale.width and result.chart.height == scale.height
   claim scale.min_turns <= result.turns() <= scale.max_turns
-  claim has_longer_channel(result)
+  claim has_wide_margins(result) and has_longer_channel(result)
   claim is_sheltered(result.chart, result.start) and is_sheltered(result.chart, result.dock)
   claim has_unit_pushes(result.chart)
 
@@ -147,6 +153,33 @@ pub fn make(seed: Int, scale: Scale) -> Maze {
     start = starts.max_by(point => point.minus(lighthouse).squared()) else continue
     if best_maze(Survey(chart, lighthouse, start), berths, scale) is some(maze) { return maze }
   }
+}
+
+// Returns the same maze without its currents, if its longer way is still the quicker one.
+pub fn Maze.in_calm_water(self) -> Maze? {
+  claim if result is some(calm) {
+    calm.chart.width == @chart.width
+      and calm.chart.height == @chart.height
+      and calm.chart.rows == @chart.rows
+      and calm.is_calm()
+      and calm.lighthouse == @lighthouse
+      and calm.start == @start
+      and calm.dock == @dock
+      and side_of(@lighthouse, calm.long_way) == side_of(@lighthouse, @long_way)
+  }
+
+  chart = @chart.without_currents()
+  survey = Survey(chart, @lighthouse, @start)
+  long_way = try survey.quickest(@dock, @long_side)
+  short_way = try survey.quickest(@dock, @long_side.other())
+  if short_way.size <= long_way.size { return none }
+  Maze { ..self, chart, long_way, short_way }
+}
+
+pub fn Maze.is_calm(self) -> Bool {
+  claim result == (@chart.currents.size == 0)
+
+  @chart.currents.is_empty()
 }
 
 // The start and the dock are by a shore, and away from the currents.
@@ -176,6 +209,7 @@ fn best_maze(survey: Survey, docks: [Vector], scale: Scale) -> Maze? {
       and docks.has(maze.dock)
       and scale.min_turns <= maze.turns() <= scale.max_turns
       and maze.meets_current()
+      and has_wide_margins(maze)
       and has_longer_channel(maze)
   }
 
