@@ -21,42 +21,62 @@ const text_top = 758
 pub fn puzzle(maze: Maze, name: Str) -> Text {
   goal = "Sail from the boat to the anchor, and stop there. It can be done in {maze.turns()} turns, and no fewer."
   blank_log = log_table(["Speed", "Position"], List.filled(blank_turns, []), 928, 26)
+  is_calm = maze.is_calm()
   page(
     "A Maze With Momentum",
     name,
     goal,
-    "{fitted_chart(maze, "")}{paragraph(rules)}{examples()}{blank_log}",
+    "{fitted_chart(maze, "")}{paragraph(rules(is_calm))}{examples(is_calm)}{blank_log}",
   )
 }
 
 const blank_turns = 2 * turns_per_band
 
-const rules: List<Text> = [
-  "1.  The boat sits where grid lines cross. At speed (3, −1) it moves 3 right and 1 down.",
-  "2.  It starts at rest, as if its last move was (0, 0).",
-  "3.  Each turn, repeat the last move. You may steer by changing each number by up to 1.",
+fn rules(is_calm: Bool) -> List<Text> {
+  var lines: List<Text> = [
+    "1.  The boat sits where grid lines cross. At speed (3, −1) it moves 3 right and 1 down.",
+    "2.  It starts at rest, as if its last move was (0, 0).",
+    "3.  Each turn, repeat the last move. You may steer by changing each number by up to 1.",
+  ]
+
+  if not is_calm { lines += rule_for_currents }
+  next = if is_calm { 4 } else { 5 }
+  lines + [
+    "{next}.  Draw each move as a straight line. It may not touch land, not even at a corner.",
+    "{next + 1}.  Slow down in time! Your last move must be (0, 0), on the anchor. It counts as a turn.",
+    "",
+    "Which way around the lighthouse is quicker?",
+  ]
+}
+
+const rule_for_currents: List<Text> = [
   "4.  If a move starts on a blue arrow, the current adds a push: (1, 0) for →, (1, 1) for ↗.",
   "     The push stays in the move when you repeat it. Passing over an arrow does nothing.",
-  "5.  Draw each move as a straight line. It may not touch land, not even at a corner.",
-  "6.  Slow down in time! Your last move must be (0, 0), on the anchor. It counts as a turn.",
-  "",
-  "Which way around the lighthouse is quicker?",
 ]
 
 // Returns the answer key as an SVG file.
 pub fn key(maze: Maze, name: Str) -> Text {
   lead = "The long way around takes {maze.turns()} turns. The short way takes {maze.short_way_turns()} at best."
   courses: Html = "{picture.course(maze.short_way, :dashed)}{picture.course(maze.long_way, :solid)}"
+
+  // In calm water, the short way's course may swing so wide that it's no shorter than the answer.
+  only = if is_plainly_shorter(maze.short_way, maze.long_way) { "only " } else { "" }
+  plus_current = if maze.is_calm() { "" } else { "plus the current, " }
   notes: List<Text> = [
     "Solid red arrows: the quickest course, {squares(maze.long_way)} squares long. Other courses may tie with it, but none is quicker.",
-    "Dashed arrows: the quickest course on the other side of the lighthouse, only {squares(maze.short_way)} squares long.",
-    "A ring is a turn at rest. In the table, each speed is the one before it, plus the current, plus the steering.",
+    "Dashed arrows: the quickest course on the other side of the lighthouse, {only}{squares(maze.short_way)} squares long.",
+    "A ring is a turn at rest. In the table, each speed is the one before it, {plus_current}plus the steering.",
     "The boat starts at {pair(maze.start)} with speed (0, 0), and each position is the one before it plus the speed.",
   ]
-  columns = sailing.log(maze.chart, maze.long_way).map(turn => log_column(turn))
-  log = log_table(["Current", "Steering", "Speed", "Position"], columns, 838, 24)
   drawn = fitted_chart(maze, "{courses}{labels.turn_numbers(maze.long_way, maze.short_way)}")
-  page("A Maze With Momentum: Key", name, lead, "{drawn}{paragraph(notes)}{log}")
+  page("A Maze With Momentum: Key", name, lead, "{drawn}{paragraph(notes)}{answer_log(maze)}")
+}
+
+fn answer_log(maze: Maze) -> Html {
+  headings: [Str] = ["Current", "Steering", "Speed", "Position"]
+  first_row = if maze.is_calm() { 1 } else { 0 }
+  columns = sailing.log(maze.chart, maze.long_way).map(turn => copy log_column(turn)[first_row..])
+  log_table(headings[first_row..], columns, 838, 24)
 }
 
 fn log_column(turn: sailing.Turn) -> List<Text> {
@@ -70,6 +90,11 @@ fn squares(track: [Vector]) -> Text {
   (F64(distance.track_length(track)) / F64(distance.per_square)).to_fixed(1)
 }
 
+// Whether a track is shorter than another by enough to show in their printed lengths.
+fn is_plainly_shorter(track: [Vector], other: [Vector]) -> Bool {
+  distance.track_length(other) - distance.track_length(track) > distance.per_square / 10
+}
+
 // Sets lines of text under the chart.
 fn paragraph(lines: [Text]) -> Html {
   var rows = List<Html>()
@@ -80,11 +105,13 @@ fn paragraph(lines: [Text]) -> Html {
   "<g id='notes'>{rows}</g>"
 }
 
-// Shows the same move in calm water and in a current.
-fn examples() -> Html {
+// Shows a move in calm water and, if the sea has currents, the same move in one.
+fn examples(is_calm: Bool) -> Html {
   calm = Chart { width: 7, height: 6, rows: List.filled(6, List.filled(7, Tile.water)) }
-  pushed = Chart { ..calm, currents: Map.of_pairs([(Vector(3, 2), Vector(0, 1))]) }
   left = example(calm, 556, "After the move (2, 1),", "go to any dot.")
+  if is_calm { return "<g id='calm'>{left}</g>" }
+
+  pushed = Chart { ..calm, currents: Map.of_pairs([(Vector(3, 2), Vector(0, 1))]) }
   right = example(pushed, 688, "This current adds (0, 1),", "so the dots shift up.")
   "<g id='calm'>{left}</g><g id='pushed'>{right}</g>"
 }

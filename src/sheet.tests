@@ -6,7 +6,7 @@ test "the puzzle gives the number of turns" {
 test "the blank log has room for any answer" { expect each(maze.Scale.all).max_turns < blank_turns }
 
 test "the examples have nine dots each, and the current lifts them" {
-  drawn = examples().into_text()
+  drawn = examples(false).into_text()
   expect drawn.count("h0") == 18
   expect drawn.contains("d=\"M100,-60h0") and drawn.contains("d=\"M100,-80h0")
 }
@@ -15,7 +15,8 @@ test "the key draws each turn of both courses, and the puzzle gives neither away
   made = maze.make(3, :small)
   expect key(made, "").count("class=\"solid\"") == made.turns()
   expect key(made, "").count("class=\"dashed\"") == made.short_way_turns()
-  expect puzzle(made, "").count("class=\"solid\"") == examples().text().count("class=\"solid\"")
+  expect puzzle(made, "").count("class=\"solid\"")
+    == examples(false).text().count("class=\"solid\"")
 }
 
 test "a column of the log has the current, the steering, the speed and the position" {
@@ -52,4 +53,41 @@ test "the last turn's number isn't put where the short way comes in" {
   expect made.turns() == 12 and made.short_way.last_items(3)[0] == Vector(13, 1)
   drawn = key(made, "").replace("\"", "'")
   expect not drawn.contains("<text x='260.0' y='-16.5'>12<")
+}
+
+fn calm_maze(seed: Int, scale: maze.Scale = :small) -> Maze {
+  maze.make(seed, scale).in_calm_water() else panic("seed {seed} has a calm maze")
+}
+
+// Returns what a reader sees of a sheet's text, without its tags.
+fn words_on(svg: Str) -> Text { svg.split('<').filter_map(tag => tag.cut('>').1).join(" ") }
+
+test "a calm puzzle has the other rules, numbered 1 to 5, and one example" {
+  printed = puzzle(calm_maze(58), "")
+  for rule in [
+    ">1.  The boat sits",
+    ">2.  It starts at rest",
+    ">3.  Each turn, repeat",
+    ">4.  Draw each move",
+    ">5.  Slow down in time!",
+    "It can be done in 13 turns",
+  ] {
+    expect printed.contains(rule)
+  }
+
+  expect not printed.contains(">6.  ") and printed.count("h0") == 9
+}
+
+test "calm sheets don't mention currents" {
+  calm = calm_maze(58)
+  words = words_on(puzzle(calm, "") + key(calm, "")).lower_ascii()
+  expect words.contains("each speed is the one before it, plus the steering.")
+  for word in ["current", "push", "blue"] { expect not words.contains(word) }
+}
+
+test "the key says \"only\" of the short way's length just when it's the shorter" {
+  set_time_limit(120s)
+  expect key(calm_maze(58), "").contains("lighthouse, only 25.0 squares long")
+  printed = key(calm_maze(147, :medium), "")
+  expect printed.contains("course, 40.4 squares") and printed.contains("lighthouse, 41.7 squares")
 }
