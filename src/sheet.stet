@@ -20,17 +20,21 @@ const text_top = 758
 // Returns the puzzle as an SVG file. `name` says which maze it is, so that its key can be made.
 pub fn puzzle(maze: Maze, name: Str) -> Text {
   goal = "Sail from the boat to the anchor, and stop there. It can be done in {maze.turns()} turns, and no fewer."
-  blank_log = log_table(["Speed", "Position"], List.filled(blank_turns, []), 928, 26)
   is_calm = maze.is_calm()
   page(
     "A Maze With Momentum",
     name,
     goal,
-    "{fitted_chart(maze, "")}{paragraph(rules(is_calm))}{examples(is_calm)}{blank_log}",
+    "{fitted_chart(maze, "")}{paragraph(rules(is_calm))}{examples(is_calm)}{blank_log(maze.turns())}",
   )
 }
 
 const blank_turns = 2 * turns_per_band
+
+// A calm maze may take more turns than its size's range, and still needs a couple to spare.
+fn blank_log(turns: Int) -> Html {
+  log_table(["Speed", "Position"], List.filled(max(blank_turns, turns + 2), []), 928, 26)
+}
 
 fn rules(is_calm: Bool) -> List<Text> {
   var lines: List<Text> = [
@@ -128,23 +132,25 @@ fn example(sea: Chart, x: Int, first_line: Str, second_line: Str) -> Html {
 
 const turns_per_band = 15
 const heading_width = 70
-const cell_width = (text_width - heading_width) / turns_per_band
 
-// Draws a table with a column for each turn, which wraps onto more bands. A column may be empty.
+// Draws a table with a column for each turn, which wraps onto two bands. A column may be empty.
 fn log_table(headings: [Str], columns: [List<Text>], top: Int, row_height: Int) -> Html {
+  // The page has no room for a third band.
+  per_band = max(turns_per_band, columns.size.ceil_div(2))
+  cell_width = (text_width - heading_width) / per_band
   number_height = 16
   band_height = number_height + headings.size * row_height + 12
   var cells = List<Html>()
   for i, column in columns {
-    x = margin + heading_width + i % turns_per_band * cell_width
-    y = top + i / turns_per_band * band_height
+    x = margin + heading_width + i % per_band * cell_width
+    y = top + i / per_band * band_height
     cells.push(cell(x, y, cell_width, number_height, :heading, "{i + 1}"))
     for row in 0..headings.size {
       row_top = y + number_height + row * row_height
       cells.push(cell(x, row_top, cell_width, row_height, :entry, column.get(row) else ""))
     }
 
-    if i % turns_per_band == 0 {
+    if i % per_band == 0 {
       cells.push(cell(margin, y, heading_width, number_height, :heading, "Turn"))
       for row, heading in headings {
         row_top = y + number_height + row * row_height

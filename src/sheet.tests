@@ -3,7 +3,22 @@ test "the puzzle gives the number of turns" {
   expect puzzle(made, "a name").contains("It can be done in {made.long_way.size - 1} turns")
 }
 
-test "the blank log has room for any answer" { expect each(maze.Scale.all).max_turns < blank_turns }
+test "the blank log has room for any ordinary answer" {
+  expect each(maze.Scale.all).max_turns < blank_turns
+}
+
+test "a log for more turns than usual has two to spare, and still only two bands" {
+  (turns, columns) = each((28, 30), (29, 31), (32, 34))
+  drawn = blank_log(turns).into_text()
+  expect drawn.contains(">{columns}<") and not drawn.contains(">{columns + 1}<")
+  expect drawn.count(">Turn<") == 2
+  for rect in drawn.split_text("<rect x=\"").list()[1..] {
+    [x, _, _, _, width, ..] = rect.split('"').list() else panic("a cell has a place and a size")
+    expect x.to_int() is some(left)
+      and width.to_int() is some(w)
+      and left + w <= page_width - margin
+  }
+}
 
 test "the examples have nine dots each, and the current lifts them" {
   drawn = examples(false).into_text()
