@@ -1,20 +1,32 @@
 // Reads a class's file, in which each heading picks the maze for the logs below it.
 import ./grid { Vector }
-import ./maze { Scale }
+import ./maze { Maze, Scale }
 
 // What a sheet prints to say which maze it is.
-pub data Heading { scale: Scale, seed: Int }
+pub data Heading { scale: Scale, seed: Int, is_calm: Bool = false }
 
-pub fn Heading.text(self) -> Text { "{@scale.name} sea, seed {@seed}" }
+pub fn Heading.text(self) -> Text {
+  "{@scale.name}{if @is_calm { " calm" } else { "" }} sea, seed {@seed}"
+}
+
+// Makes the maze that this names. Some seeds have none in calm water.
+pub fn Heading.make_maze(self) -> Maze? {
+  claim @is_calm or result is not none
+  claim if result is some(made) { made.is_calm() == @is_calm }
+
+  ordinary = maze.make(@seed, @scale)
+  if @is_calm { ordinary.in_calm_water() } else { ordinary }
+}
 
 pub data StudentLog { name: Text, speeds: List<Vector> }
 
-pub data Section { heading: Heading, logs: List<StudentLog> = [] }
+pub data Section { line_number: Int, heading: Heading, logs: List<StudentLog> = [] }
 
 pub table Problem | message: LogLine {
   not_utf8        | "this isn't UTF-8 text"
   malformed       | "expected a heading, like `small sea, seed 9`, or a log, like `Ann: (0, -1)`"
   no_heading      | "this log has no heading above it"
+  no_calm_maze    | "this seed has no calm maze, as its longer way isn't quicker in calm water"
 }
 
 pub data BadLine { number: Int, problem: Problem }
@@ -30,7 +42,7 @@ pub fn parse(file: [u8]) -> List<Section> {
   var sections = List<Section>(), bad_lines = List<BadLine>(), number = 0
   for line in (file.strip_prefix(byte_order_mark) else file).split('\n') {
     number += 1
-    add_line(edit sections, line.strip_suffix("\r") else line) catch problem {
+    add_line(edit sections, number, line.strip_suffix("\r") else line) catch problem {
       bad_lines.push(BadLine { number, problem })
     }
   }
@@ -39,11 +51,11 @@ pub fn parse(file: [u8]) -> List<Section> {
   sections
 }
 
-fn add_line(edit sections: List<Section>, bytes: [u8]) {
+fn add_line(edit sections: List<Section>, line_number: Int, bytes: [u8]) {
   line = bytes.trim_chars(blanks).utf8() else fail Problem.not_utf8
   if line.is_empty() { return }
   if parse_heading(line) is some(heading) {
-    sections.push(Section { heading })
+    sections.push(Section { line_number, heading })
   } else {
     log = parse_log(line) else fail Problem.malformed
     edit section = sections.last() else fail Problem.no_heading
@@ -52,8 +64,9 @@ fn add_line(edit sections: List<Section>, bytes: [u8]) {
 }
 
 fn parse_heading(text: Str) -> Heading? {
-  (size, some(seed)) = text.cut_text(" sea, seed ") else return none
-  heading = Heading { scale: try Scale.from_name(size), seed: try seed.to_int() }
+  (kind, some(seed)) = text.cut_text(" sea, seed ") else return none
+  scale = try Scale.from_name(kind.trim_suffix(" calm"))
+  heading = Heading { scale, seed: try seed.to_int(), is_calm: kind.ends_with(" calm") }
 
   // No sheet spells its seed as +9 or 09.
   if heading.text() == text { heading } else { none }

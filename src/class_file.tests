@@ -10,9 +10,9 @@ test "each log goes under the heading above it, and names and headings may repea
   blank = StudentLog { name: "Ann", speeds: [] }
   file = "small sea, seed 9\nAnn: (-1, 2) (0, 3)\nAnn:\nlarge sea, seed -3\nsmall sea, seed 9\nAnn:"
   expect parse(file) == [
-    Section { heading: small_nine, logs: [ann, blank] },
-    Section { heading: Heading { scale: :large, seed: -3 } },
-    Section { heading: small_nine, logs: [blank] },
+    Section { line_number: 1, heading: small_nine, logs: [ann, blank] },
+    Section { line_number: 4, heading: Heading { scale: :large, seed: -3 } },
+    Section { line_number: 5, heading: small_nine, logs: [blank] },
   ]
 }
 
@@ -24,11 +24,11 @@ test "padding, Windows line ends and a byte order mark are ignored" {
   file =
     "\u{feff} small sea, seed 9\t\r\n\r\n\tZoë  O'Neil (4) :(−1,−0)\t( -999999999 ,\t007 ) \r\n"
   log = StudentLog { name: "Zoë  O'Neil (4)", speeds: [Vector(-1, 0), Vector(-999_999_999, 7)] }
-  expect parse(file) == [Section { heading: small_nine, logs: [log] }]
+  expect parse(file) == [Section { line_number: 1, heading: small_nine, logs: [log] }]
 }
 
 test "any sheet's heading reads back" (heading: Heading) {
-  expect parse(heading.text()) == [Section { heading }]
+  expect parse(heading.text()) == [Section { line_number: 1, heading }]
 }
 
 test "a heading has to be worded as on the sheet" {
@@ -44,6 +44,13 @@ test "a heading has to be worded as on the sheet" {
     "small sea, seed −9",
     "small sea, seed 9223372036854775808",
     "small sea, seed 9: 12 turns",
+    "calm small sea, seed 9",
+    "calm sea, seed 9",
+    "small Calm sea, seed 9",
+    "small  calm sea, seed 9",
+    "smallcalm sea, seed 9",
+    "small calm calm sea, seed 9",
+    "small calm sea, seed 09",
     "\u{feff}small sea, seed 9",
   )
 
@@ -55,6 +62,7 @@ test "a name isn't empty or a heading, and has no colon" {
     ": (0, 1)",
     " \t:",
     "small sea, seed 10:",
+    "small calm sea, seed 10:",
     "small sea, seed 9 : (0, 1)",
     "A:B: (0, 1)",
     "Ann (0, 1)",

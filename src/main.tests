@@ -144,6 +144,29 @@ test "a log with no heading above it is a bad line" with scenarios {
   })
 }
 
+test "a calm heading with its words out of order is a bad line" with scenarios {
+  with_tool(() => {
+    write_file("class.txt", "small calm sea, seed 58\nAnn:\ncalm small sea, seed 58\nBen:\n")
+    failed = run_command("--mark class.txt")
+    expect failed.exit_code == 1 and failed.stdout == ""
+    expect failed.stderr.starts_with("sea-maze: line 3: ") and failed.stderr.count("\n") == 1
+  })
+}
+
+test "each calm heading that has no maze is named, and nothing is marked" with scenarios {
+  with_tool(() => {
+    write_file(
+      "class.txt",
+      "small sea, seed 9\nAnn:\nsmall calm sea, seed 9\n\nsmall calm sea, seed 25\nsmall calm sea, seed 9\n",
+    )
+    why = "this seed has no calm maze, as its longer way isn't quicker in calm water"
+    expect run_command("--mark class.txt") == CommandResult {
+      exit_code: 1,
+      stderr: "sea-maze: line 3: {why}\nsea-maze: line 5: {why}\nsea-maze: line 6: {why}\n",
+    }
+  })
+}
+
 test "a class's file that can't be read is a failure" with scenarios {
   with_tool(() => {
     write_file("folder/class.txt", "")

@@ -1,6 +1,6 @@
 // Marks a class's logs, and words the report.
 import ./advice { Note, cost_of, is_true, needs_note }
-import ./class_file { Heading, Section }
+import ./class_file { BadFile, BadLine, Heading, Section }
 import ./grid { Vector, zero }
 import ./lighthouse { side_of }
 import ./maze { Maze }
@@ -83,15 +83,27 @@ proof fn advice_never_beats_the_answer(marker: Marker, track: [Vector], to_go: I
   }
 }
 
+// Fails with every heading that names no maze, if there are any.
 pub fn report(sections: [Section]) -> Text {
   // A marker is slow to make and large to keep, so each maze's sections are done together.
   var places = Map<Heading, List<Int>>()
   for at, section in sections { places.get_or_insert(section.heading, []).push(at) }
 
-  var parts: List<Text> = List.filled(sections.size, "")
+  var parts: List<Text> = List.filled(sections.size, ""), bad_lines = List<BadLine>()
   for heading, group in places {
-    marker = Marker(maze.make(heading.seed, heading.scale))
-    for at in group { parts[at] = section_text(marker, sections[at]) }
+    if heading.make_maze() is some(made) {
+      marker = Marker(made)
+      for at in group { parts[at] = section_text(marker, sections[at]) }
+    } else {
+      bad_lines += group.map(at => BadLine {
+        number: sections[at].line_number,
+        problem: :no_calm_maze,
+      })
+    }
+  }
+
+  if not bad_lines.is_empty() {
+    fail BadFile { lines: bad_lines.sorted_by(line => line.number) }
   }
 
   parts.join("")

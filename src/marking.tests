@@ -132,3 +132,84 @@ test "the file's order is kept when a heading comes back" {
 
     """
 }
+
+test "a calm heading's logs are marked in calm water" {
+  file = """
+    small calm sea, seed 58
+    Quick: (1, 1) (2, 2) (2, 3) (1, 4) (0, 3) (-1, 2) (-2, 1) (-3, 0) (-4, -1) (-3, -2) (-2, -1) (-1, 0) (0, 0)
+    Late: (0, 0) (1, 1) (2, 2) (2, 3) (1, 4) (0, 3) (-1, 2) (-2, 1) (-3, 0) (-4, -1) (-3, -2) (-2, -1) (-1, 0) (0, 0)
+    Short: (0, 1) (-1, 1) (-2, 1) (-2, 2) (-1, 1) (-1, 0) (-2, -1) (-1, 0) (0, 1) (1, 1) (1, 1) (1, 2) (0, 1) (-1, 1) (-1, 0) (-1, 0) (0, 0)
+    Blank:
+
+    """
+
+  expect marked(file) == """
+    small calm sea, seed 58: 13 turns
+    Quick: docked in 13 turns, the long way
+    Late: docked in 14 turns, the long way
+      turn 1 cost 1; best: (1, 1)
+    Short: docked in 17 turns, the short way
+      turn 1 cost 2; best: (1, 1)
+      turn 2 cost 2; best: (1, 0) (1, 1)
+    Blank: unfinished at (11, 1)
+      13 to go from turn 1; best: (1, 1)
+
+    """
+}
+
+test "one file may mix calm and ordinary headings for one seed" {
+  file = """
+    small sea, seed 58
+    Ann: (1, 1) (2, 2) (2, 2) (1, 3) (0, 4) (-1, 3) (-1, 1) (-1, -1) (-2, 0) (-3, -1) (-3, -1) (-2, -1) (-2, 0) (-1, 0) (0, 0)
+    Ben: (1, 1) (2, 2) (2, 3) (1, 4) (0, 3) (-1, 2) (-2, 1) (-3, 0) (-4, -1) (-3, -2) (-2, -1) (-1, 0) (0, 0)
+    small calm sea, seed 58
+    Ann: (1, 1) (2, 2) (2, 2) (1, 3) (0, 4) (-1, 3) (-1, 1) (-1, -1) (-2, 0) (-3, -1) (-3, -1) (-2, -1) (-2, 0) (-1, 0) (0, 0)
+    Ben: (1, 1) (2, 2) (2, 3) (1, 4) (0, 3) (-1, 2) (-2, 1) (-3, 0) (-4, -1) (-3, -2) (-2, -1) (-1, 0) (0, 0)
+    small sea, seed 58
+    Cy:
+
+    """
+
+  expect marked(file) == """
+    small sea, seed 58: 15 turns
+    Ann: docked in 15 turns, the long way
+    Ben: turn 6 steers by (-2, 0) in current (1, -1)
+      turn 4 cost 1; best: (1, 3)
+      11 to go from turn 6; best: (1, 2)
+    small calm sea, seed 58: 13 turns
+    Ann: turn 7 steers by (0, -2)
+      turn 3 cost 1; best: (2, 3)
+      turn 5 left no way to dock; best: (0, 2) (0, 3)
+    Ben: docked in 13 turns, the long way
+    small sea, seed 58: 15 turns
+    Cy: unfinished at (11, 1)
+      15 to go from turn 1; best: (1, 1)
+
+    """
+}
+
+test "a calm maze may take more turns than the ordinary one" {
+  set_time_limit(120s)
+  file = """
+    small sea, seed 82
+    small calm sea, seed 82
+    Ann: (0, -1) (1, 0) (2, 1) (1, 2) (1, 3) (1, 4) (1, 3) (2, 2) (3, 1) (3, 0) (2, -1) (1, -2) (0, -3) (0, -2) (1, -2) (1, -1) (0, 0)
+    small calm sea, seed -7
+    medium sea, seed 11
+    medium calm sea, seed 11
+    Ben: (1, -1) (2, 0) (3, 0) (3, -1) (4, -2) (3, -3)
+
+    """
+
+  expect marked(file) == """
+    small sea, seed 82: 15 turns
+    small calm sea, seed 82: 17 turns
+    Ann: docked in 17 turns, the long way
+    small calm sea, seed -7: 14 turns
+    medium sea, seed 11: 16 turns
+    medium calm sea, seed 11: 17 turns
+    Ben: unfinished at (22, 16)
+      11 to go from turn 7; best: (2, -3)
+
+    """
+}
