@@ -1,7 +1,7 @@
 import cli
 import io
 import system
-import ./class_file { BadFile, Heading }
+import ./class_file { BadFile, Heading, Problem }
 import ./marking
 import ./maze { Maze, Scale }
 import ./sheet
@@ -10,12 +10,13 @@ import ./sheet
 data Options {
   seed: Int?,       // which maze to make (default: a new one)
   size: Scale?,     // how big a sea, medium by default
+  calm: Bool,       // take the currents away, for a first lesson (not every seed allows it)
   key: Bool,        // print the answer key in place of the puzzle
   save: cli.File?,  // save both sheets in this folder, and print their names
   mark: cli.File?,  // mark the students' logs in this file, in place of making a sheet
 }
   where not key or save is none, "--save writes the key too, so leave out --key",
-    mark is none or (seed is none and size is none and not key and save is none),
+    mark is none or (seed is none and size is none and not calm and not key and save is none),
     "the file's headings pick the mazes, so --mark takes no other option"
 
 Options is cli.Cli {
@@ -24,6 +25,8 @@ Options is cli.Cli {
 
 // A fresh seed is short enough to copy from a printed sheet.
 const fresh_seeds = 1_000_000
+
+data NoCalmMaze {}
 
 fn run(options: Options) {
   // Printing to a closed pipe ends the program, so no sheet is still to be saved by then.
@@ -39,16 +42,33 @@ fn run(options: Options) {
 fn make_sheets(options: Options) {
   claim never uses files except [io.make_folders, io.save]
 
-  seed = options.seed else Random.below(fresh_seeds)
-  scale = options.size else Scale.medium
-  made = maze.make(seed, scale)
-  name = Heading { scale, seed }.text()
+  (heading, made) = choose_maze(options)
+  name = heading.text()
   if options.save is some(folder) {
-    save_both(made, name, folder, "{scale.name}-{seed}")
+    save_both(made, name, folder, file_stem(heading))
   } else {
     svg = if options.key { sheet.key(made, name) } else { sheet.puzzle(made, name) }
     io.with_stdout(add => add(svg))
   }
+}
+
+// A fresh seed is drawn again if it has no calm maze, but the user's own is never swapped.
+fn choose_maze(options: Options) -> (Heading, Maze) {
+  claim if succeeds { result.1.is_calm() == options.calm }
+  claim if succeeds and options.seed is some(seed) { result.0.seed == seed }
+  claim if fails { options.calm and options.seed is not none }
+
+  scale = options.size else Scale.medium
+  loop {
+    seed = options.seed else Random.below(fresh_seeds)
+    heading = Heading { scale, seed, is_calm: options.calm }
+    if heading.make_maze() is some(made) { return (heading, made) }
+    if options.seed is not none { fail NoCalmMaze {} }
+  }
+}
+
+fn file_stem(heading: Heading) -> Text {
+  "{heading.scale.name}{if heading.is_calm { "-calm" } else { "" }}-{heading.seed}"
 }
 
 fn save_both(made: Maze, name: Str, folder: cli.File, stem: Str) {
@@ -81,6 +101,8 @@ fn main() -> u8 {
   run(options) catch e {
     match e {
       io.Error(error) => Log.line("sea-maze: {error}")
+      NoCalmMaze(_) =>
+        Log.line("sea-maze: {Problem.no_calm_maze.message}; try another, or leave out --seed")
       BadFile(bad) => for line in bad.lines {
         Log.line("sea-maze: line {line.number}: {line.problem.message}")
       }

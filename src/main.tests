@@ -61,7 +61,14 @@ test "a save that fails says so, and harms nothing" with scenarios {
 test "a wrong option makes no maze" with scenarios {
   with_tool(() => {
     refused = run_command(
-      each("--size huge", "--seed x", "--seed 9223372036854775808", "extra", "--key --save out")
+      each(
+        "--size huge",
+        "--seed x",
+        "--seed 9223372036854775808",
+        "extra",
+        "--key --save out",
+        "--calm --key --save out",
+      )
     )
     expect refused.exit_code == 2 and refused.stdout == "" and refused.stderr != ""
   })
@@ -92,6 +99,67 @@ test "a key that can't be saved is reported even if nobody reads the names" with
     process.close_output()
     expect process.wait_for_exit(1m) == 1 and process.stderr().contains("small-3-key.svg")
   })
+}
+
+fn calm_58() -> Maze {
+  maze.make(58, :small).in_calm_water() else panic("seed 58 has a calm maze")
+}
+
+test "--calm prints the puzzle or the key for calm water" with scenarios {
+  with_tool(() => {
+    made = calm_58()
+    expect run_command("--calm --size small --seed 58")
+      == CommandResult { stdout: sheet.puzzle(made, "small calm sea, seed 58") }
+    expect run_command("--calm --size small --seed 58 --key")
+      == CommandResult { stdout: sheet.key(made, "small calm sea, seed 58") }
+  })
+}
+
+test "--calm --save leaves the seed's ordinary sheets alone" with scenarios {
+  with_tool(() => {
+    made = calm_58()
+    ordinary = ["lesson/small-58.svg", "lesson/small-58-key.svg"]
+    for name in ordinary { write_file(name, "old") }
+    expect run_command("--calm --size small --seed 58 --save lesson")
+      == CommandResult { stdout: "lesson/small-calm-58.svg\nlesson/small-calm-58-key.svg\n" }
+    expect read_file("lesson/small-calm-58.svg") == sheet.puzzle(made, "small calm sea, seed 58")
+    expect read_file("lesson/small-calm-58-key.svg") == sheet.key(made, "small calm sea, seed 58")
+    for name in ordinary { expect read_file(name) == "old" }
+  })
+}
+
+test "a calm sea is medium by default" with scenarios {
+  set_time_limit(120s)
+  with_tool(() => {
+    expect run_command("--seed 11 --calm --save lesson")
+      == CommandResult { stdout: "lesson/medium-calm-11.svg\nlesson/medium-calm-11-key.svg\n" }
+  })
+}
+
+test "--calm refuses a seed whose long way wouldn't be quicker, and saves nothing" with scenarios {
+  with_tool(() => {
+    expect run_command(
+      "--calm --size small {each("--seed 9", "--seed 9 --key", "--seed 25 --save out")}"
+    )
+      == CommandResult {
+        exit_code: 1,
+        stderr: "sea-maze: this seed has no calm maze, as its longer way isn't quicker in calm water; try another, or leave out --seed\n",
+      }
+
+    for name in ["small-calm-25", "small-calm-25-key"] {
+      expect read_file("out/{name}.svg") is none
+    }
+  })
+}
+
+test "a fresh seed is drawn again until it has a calm maze" {
+  for seed in [9, 25, 58] { Random.below.answer_next(seed) }
+  options = Options { seed: none, size: :small, calm: true, key: false, save: none, mark: none }
+  expect choose_maze(options) == (Heading { scale: :small, seed: 58, is_calm: true }, calm_58())
+}
+
+test "the help shows --calm" with scenarios {
+  with_tool(() => { expect run_command("--help").stdout.contains("--calm") })
 }
 
 test "--mark prints the marks, and exits with 0 however the students did" with scenarios {
@@ -179,8 +247,9 @@ test "a class's file that can't be read is a failure" with scenarios {
 test "--mark takes no other option, even at its default" with scenarios {
   with_tool(() => {
     write_file("class.txt", "small sea, seed 9\n")
-    refused =
-      run_command("--mark class.txt {each("--seed 9", "--size medium", "--key", "--save out")}")
+    refused = run_command(
+      "--mark class.txt {each("--seed 9", "--size medium", "--calm", "--key", "--save out")}"
+    )
     expect refused.exit_code == 2 and refused.stdout == "" and refused.stderr.contains("--mark")
   })
 }
