@@ -18,9 +18,9 @@ REST = (0, 0)
 class Teacher:
     """Marks one maze. A boat is a position and a speed."""
 
-    def __init__(self, size, seed):
-        self.heading = f"{size} sea, seed {seed}"
-        self.key = Sheet("--size", size, f"--seed={seed}", "--key")
+    def __init__(self, size, seed, calm=False):
+        self.heading = f"{size}{' calm' * calm} sea, seed {seed}"
+        self.key = Sheet("--size", size, f"--seed={seed}", "--key", *["--calm"] * calm)
         answer, self.long_side, _ = self.key.sail("solid")
         self.turns = len(answer)
         self.start, self.docked = (self.key.start, REST), (self.key.dock, REST)
@@ -123,7 +123,8 @@ def check(sections):
 
 rng = random.Random(1)
 mazes = [("small", -(2**63)), ("small", 0), ("small", 9), ("medium", 7), ("large", 0)]
-teachers = [Teacher(*maze) for maze in mazes]
+calm_mazes = [("small", 0), ("medium", 147)]
+teachers = [Teacher(*maze, calm=True) for maze in calm_mazes] + [Teacher(*maze) for maze in mazes]
 
 printed, _ = check([t.section([t.invent_log(rng) for _ in range(200)]) for t in teachers * 2])
 for words in ["long way", "short way", "in current", "land", "unfinished", "cost 3", "no way"]:

@@ -30,6 +30,17 @@ for _ in 1 2 3 4; do "$PROGRAM" --size small --save fresh; done > names
 [ "$(grep -Ecx 'fresh/small-[0-9]{1,6}(-key)?\.svg' names)" = 8 ]
 [ "$(sort -u names | wc -l)" -gt 2 ]
 
+# The seed on a fresh calm maze makes it again too.
+"$PROGRAM" --calm --size small > calm.svg
+calm_seed=$(sed -n 's/.*<title>.*small calm sea, seed \([0-9]*\)<.*/\1/p' calm.svg)
+"$PROGRAM" --calm --size small --seed "$calm_seed" | cmp - calm.svg
+
+# A seed with no calm maze leaves nothing behind, not even the folder.
+code=0
+"$PROGRAM" --calm --size small --seed 9 --save refused 2> err || code=$?
+[ "$code" = 1 ]
+[ ! -e refused ]
+
 # The default size is medium.
 "$PROGRAM" --seed 3 > default.svg
 "$PROGRAM" --seed 3 --size medium | cmp - default.svg
@@ -39,6 +50,7 @@ both_sheets() { "$PROGRAM" "$@"; "$PROGRAM" "$@" --key; }
 [ "$(both_sheets --size small --seed 9 | cksum)" = "2899745362 103645" ]
 [ "$(both_sheets --size medium --seed 7 | cksum)" = "643186962 148121" ]
 [ "$(both_sheets --size large --seed 0 | cksum)" = "1199474487 196533" ]
+[ "$(both_sheets --size small --seed 58 --calm | cksum)" = "2441867558 93568" ]
 
 # A sheet that can't be printed is a failure.
 if [ -w /dev/full ]; then

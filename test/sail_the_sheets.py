@@ -311,9 +311,10 @@ def check_printing(sheet):
             assert UNPRINTABLE_EDGE <= min(spots) and max(spots) <= room[axis] - UNPRINTABLE_EDGE
 
 
-def check_examples(puzzle):
+def check_examples(puzzle, calm):
     """The dots in each example are where the rules lead, and its caption says what's drawn."""
-    for name, pushes in [("calm", []), ("pushed", [(0, 1)])]:
+    assert bool(puzzle.find("pushed")) != calm
+    for name, pushes in [("calm", [])] + ([] if calm else [("pushed", [(0, 1)])]):
         paper = Paper(puzzle.find(name, "grid"))
         (before, at), repeat, dots = (
             [paper.point(spot) for spot in puzzle.find(name, part)[0].points]
@@ -365,23 +366,25 @@ def check_numbers_hide_nothing(key):
         assert not any(map(number.covers, middles + others)), f"{number.text} hides something"
 
 
-def check(size, seed):
+def check(size, seed, calm=False):
     print(size, seed, flush=True)
-    arguments = ["--size", size, f"--seed={seed}"]
+    arguments = ["--size", size, f"--seed={seed}"] + ["--calm"] * calm
     puzzle, key = Sheet(*arguments), Sheet(*arguments, "--key")
     assert puzzle.chart() == key.chart()
-    if (size, seed) in FINGERPRINTS:
+    if not calm and (size, seed) in FINGERPRINTS:
         assert puzzle.fingerprint() == FINGERPRINTS[size, seed], puzzle.fingerprint()
     for sheet in (puzzle, key):
         check_axes(sheet)
         check_chart(sheet)
         check_page(sheet)
         check_printing(sheet)
-        assert f"{size} sea, seed {seed}" in (mark.text for mark in sheet.marks)
+        assert f"{size}{' calm' * calm} sea, seed {seed}" in (mark.text for mark in sheet.marks)
+        assert ("current" in sheet.text.lower()) != calm
+    assert re.findall(r"(\d)\.  [A-Z]", puzzle.text) == list("12345" if calm else "123456")
     assert not any(puzzle.find("sea", name) for name in ("solid", "dashed", "turns"))
     assert puzzle.start not in puzzle.edges and puzzle.lighthouse in puzzle.edges
 
-    check_examples(puzzle)
+    check_examples(puzzle, calm)
     check_arrows(key, "solid")
     check_arrows(key, "dashed")
     check_turn_numbers(key)
@@ -390,12 +393,14 @@ def check(size, seed):
     long_log, long_side, long_length = key.sail("solid")
     short_log, short_side, short_length = key.sail("dashed")
     long_turns, short_turns = len(long_log), len(short_log)
-    assert key.printed_log() == long_log
+    rows = ["Steering", "Speed", "Position"] + ([] if calm else ["Current"])
+    assert key.printed_log() == [{row: turn[row] for row in rows} for turn in long_log]
     blank_log = puzzle.printed_log()
     assert len(blank_log) > long_turns
     assert all(column == {"Speed": None, "Position": None} for column in blank_log)
     assert puzzle.fewest_turns() == {long_side: long_turns, short_side: short_turns}
-    assert long_turns < short_turns and long_length > 1.149 * short_length
+    assert long_turns < short_turns
+    assert calm or long_length > 1.149 * short_length
 
     # The long way's channel is longer too, so the answer isn't just a course that swings wide.
     lines, strings = puzzle.grid_lines(), puzzle.taut_strings()
@@ -410,9 +415,11 @@ def check(size, seed):
     # A length is printed to a tenth, after each move is cut to a thousandth.
     for pattern, length, turns in [
         (r"course, ([\d.]+) squares", long_length, long_turns),
-        (r"only ([\d.]+) squares", short_length, short_turns),
+        (r"lighthouse, (?:only )?([\d.]+) squares", short_length, short_turns),
     ]:
         assert abs(key.number(pattern) - length) <= 0.05 + 0.001 * turns
+    if abs(long_length - short_length - 0.1) > 0.001 * short_turns:
+        assert ("lighthouse, only" in key.text) == (long_length - short_length > 0.1)
 
 
 if __name__ == "__main__":

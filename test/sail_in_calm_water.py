@@ -1,0 +1,36 @@
+#!/usr/bin/env python3
+"""Rubs the currents off ordinary sheets, solves what's left, and compares that with --calm.
+
+With no arguments it tries a few seeds. `sail_in_calm_water.py SIZE COUNT` tries COUNT of one size.
+"""
+import os
+import subprocess
+import sys
+
+from sail_the_sheets import Sheet, check
+
+
+def check_calm(size, seed):
+    arguments = ["--size", size, f"--seed={seed}"]
+    ordinary = Sheet(*arguments, "--key")
+    _, long_side, _ = ordinary.sail("solid")
+    ordinary.currents = {}
+    fewest = ordinary.fewest_turns()
+    if fewest[long_side] < fewest[not long_side]:
+        assert Sheet(*arguments, "--calm").chart() == ordinary.chart()
+        check(size, seed, calm=True)
+    else:
+        refused = subprocess.run([os.environ["PROGRAM"], *arguments, "--calm"], capture_output=True)
+        assert (refused.returncode, refused.stdout) == (1, b""), f"{size} {seed} wasn't refused"
+        assert b"no calm maze" in refused.stderr
+
+
+if len(sys.argv) == 3:
+    cases = [(sys.argv[1], seed) for seed in range(int(sys.argv[2]))]
+else:
+    # Small 0's long way saves one turn, 9's is slower, 25's ties, and 82's is beyond the range.
+    # Medium 147's answer is shorter than its dashed course.
+    cases = [("small", seed) for seed in (-(2**63), -7, 0, 9, 25, 58, 82)]
+    cases += [("medium", 147), ("large", 0)]
+for case in cases:
+    check_calm(*case)
