@@ -1,6 +1,6 @@
 // Reads a class's file, in which each heading picks the maze for the logs below it.
 import ./grid { Vector }
-import ./maze { Maze, Scale }
+import ./maze { Maze, Scale, is_same_sea }
 
 // What a sheet prints to say which maze it is.
 pub data Heading { scale: Scale, seed: Int, is_calm: Bool = false }
@@ -13,6 +13,7 @@ pub fn Heading.text(self) -> Text {
 pub fn Heading.make_maze(self) -> Maze? {
   claim @is_calm or result is not none
   claim if result is some(made) { made.is_calm() == @is_calm }
+  claim if result is some(made) { is_same_sea(made, maze.make(@seed, @scale)) }
 
   ordinary = maze.make(@seed, @scale)
   if @is_calm { ordinary.in_calm_water() } else { ordinary }

@@ -102,6 +102,30 @@ pub spec fn are_shortest(
     }
 }
 
+// A line only has to miss the land, whatever the currents are.
+pub proof fn lines_ignore_currents(
+  a: Chart,
+  b: Chart,
+  lighthouse: Vector,
+  start: Vector,
+  end: End,
+) {
+  require a.width == b.width, a.height == b.height, identical(a.rows, b.rows)
+  claim every line: Line {
+    leads_to(a, lighthouse, start, line, end) == leads_to(b, lighthouse, start, line, end)
+  }
+
+  claim every distance: Int {
+    has_line(a, lighthouse, start, end, distance) == has_line(b, lighthouse, start, end, distance)
+  }
+
+  prove every from: Vector {
+    every to: Vector { stays_afloat(a, from, to) == stays_afloat(b, from, to) }
+  } by {
+    prove every corner: Vector { a.tile(corner) == b.tile(corner) }
+  }
+}
+
 data Lead { distance: Int, end: End }
 
 fn is_nearer(a: Lead, b: Lead) -> Bool { a.distance < b.distance }

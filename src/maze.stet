@@ -3,7 +3,8 @@ import random { Rng }
 import ./chart { Chart, stays_afloat }
 import ./currents { has_unit_pushes }
 import ./distance {
-  End, Line, are_shortest, has_line, leads_to, length_of, shortest_lines, track_length,
+  End, Line, are_shortest, has_line, leads_to, length_of, lines_ignore_currents, shortest_lines,
+  track_length,
 }
 import ./grid { Vector, zero }
 import ./islands { Archipelago, is_inland }
@@ -155,17 +156,38 @@ pub fn make(seed: Int, scale: Scale) -> Maze {
   }
 }
 
+// Whether two mazes have the same land, lighthouse, boat and dock.
+pub spec fn is_same_sea(a: Maze, b: Maze) -> Bool {
+  a.chart.width == b.chart.width
+    and a.chart.height == b.chart.height
+    and a.chart.rows == b.chart.rows
+    and a.lighthouse == b.lighthouse
+    and a.start == b.start
+    and a.dock == b.dock
+}
+
 // Returns the same maze without its currents, if its longer way is still the quicker one.
 pub fn Maze.in_calm_water(self) -> Maze? {
   claim if result is some(calm) {
-    calm.chart.width == @chart.width
-      and calm.chart.height == @chart.height
-      and calm.chart.rows == @chart.rows
+    is_same_sea(calm, self)
       and calm.is_calm()
-      and calm.lighthouse == @lighthouse
-      and calm.start == @start
-      and calm.dock == @dock
       and side_of(@lighthouse, calm.long_way) == side_of(@lighthouse, @long_way)
+  }
+
+  // The answer's channel is as much longer as it was.
+  claim if result is some(calm) and has_longer_channel(self) { has_longer_channel(calm) }
+
+  // No maze is refused whose long way can be sailed in fewer turns than its short way.
+  claim every long: List<Vector> {
+    every short: List<Vector> {
+      if result is none
+          and is_calm_course(self, long, @long_side)
+          and is_calm_course(self, short, @long_side.other()) {
+        any rival: List<Vector> {
+          is_calm_course(self, rival, @long_side.other()) and rival.size <= long.size
+        }
+      }
+    }
   }
 
   chart = @chart.without_currents()
@@ -173,7 +195,26 @@ pub fn Maze.in_calm_water(self) -> Maze? {
   long_way = try survey.quickest(@dock, @long_side)
   short_way = try survey.quickest(@dock, @long_side.other())
   if short_way.size <= long_way.size { return none }
-  Maze { ..self, chart, long_way, short_way }
+  calm = Maze { ..self, chart, long_way, short_way }
+  proof channels_ignore_currents(self, calm)
+  calm
+}
+
+proof fn channels_ignore_currents(maze: Maze, calm: Maze) {
+  require identical(calm.chart, maze.chart.without_currents()), calm.long_side == maze.long_side
+  require calm.lighthouse == maze.lighthouse, calm.start == maze.start, calm.dock == maze.dock
+  claim if has_longer_channel(maze) { has_longer_channel(calm) }
+
+  long_end = End { point: maze.dock, side: side_of(maze.lighthouse, maze.long_way) }
+  short_end = End { point: maze.dock, side: side_of(maze.lighthouse, maze.short_way) }
+  prove side_of(calm.lighthouse, calm.short_way) == short_end.side
+  lines_ignore_currents(maze.chart, calm.chart, maze.lighthouse, maze.start, long_end)
+  lines_ignore_currents(maze.chart, calm.chart, maze.lighthouse, maze.start, short_end)
+}
+
+spec fn is_calm_course(maze: Maze, track: [Vector], side: Side) -> Bool {
+  is_course(maze.chart.without_currents(), maze.start, maze.dock, track)
+    and side_of(maze.lighthouse, track) == side
 }
 
 pub fn Maze.is_calm(self) -> Bool {
