@@ -121,8 +121,6 @@ pub proof fn lines_ignore_currents(
 
   prove every from: Vector {
     every to: Vector { stays_afloat(a, from, to) == stays_afloat(b, from, to) }
-  } by {
-    prove every corner: Vector { a.tile(corner) == b.tile(corner) }
   }
 }
 
