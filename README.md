@@ -17,6 +17,7 @@ that can be done the short way.
     ./sea-maze --seed 7 > maze.svg             # the puzzle for a seed
     ./sea-maze --seed 7 --key > key.svg        # its key
     ./sea-maze --size small --save mazes
+    ./sea-maze --calm --save mazes             # a new maze with no currents, for a first lesson
     ./sea-maze --mark class.txt                # mark a class's logs
 
 | `--size` | Squares | Turns |
@@ -27,13 +28,28 @@ that can be done the short way.
 
 Each sheet shows its size and seed, which make the same maze again. A large maze takes about a
 second, or now and then ten, and the others much less. The exit code is 2 for a wrong option, and 1
-if a sheet or its name can't be written.
+if a sheet or its name can't be written, or if a seed has no calm maze.
+
+## Calm water, for a first lesson
+
+`--calm` takes a maze's currents away, and leaves its land, lighthouse, boat and dock where they
+are. So a class can sail a sea without its currents one day, and with them the next:
+
+    ./sea-maze --size small --seed 58 --calm --save lesson   # small-calm-58.svg, and its key
+    ./sea-maze --size small --seed 58 --save lesson          # small-58.svg, and its key
+
+Calm sheets don't show or mention currents, and are named like `small calm sea, seed 58`. Their turns
+and courses are those for calm water, so the turns may be more or fewer, even outside the table above.
+
+About one seed in six has no calm maze, because its longer way is only the quicker one with the
+currents. `--calm` then says so, and makes nothing. Without `--seed` it always picks a seed that
+works, so it's easiest to make the calm sheet first, and use its seed for the next lesson.
 
 ## Marking a class
 
 Many courses tie, so a right answer seldom matches the key. Type the logs into a UTF-8 file, under
 a heading that's worded as on the sheet. A log is a name, a colon and each turn's speed. A file can
-have any number of headings.
+have any number of headings. Under one like `small calm sea, seed 58`, logs are marked in calm water.
 
     small sea, seed 9
     Ann: (0, 0) (-1, -1) (-2, -1) (-3, -2) (-4, -1) (-2, -1) (-1, -2) (0, -2) (1, -3) (2, -2) (2, -1) (1, 0) (0, 0)
@@ -57,33 +73,45 @@ A boat's turns to go are the fewest in which it could still dock, by either side
 speeds are all the legal ones that lower that by one, and its cost is the turns that it lost.
 
 The exit code is 0 however the students did. It's 1 if the file can't be read, if the marks can't be
-written, or if the file has bad lines. Then each bad line is named, and nothing is marked. Each maze
-is made once, which takes most of the time.
+written, or if the file has bad lines. Then each bad line is named, and nothing is marked. A calm
+heading whose seed has no calm maze is a bad line too, and is named once the others are mended. Each
+maze is made once, which takes most of the time.
 
 ## What's proved
 
-For every maze that it makes:
+For every maze that it makes, calm or not:
 - No move of either course touches land anywhere along its length, not even at a corner. No legal
   move ends off the chart.
 - Each move is the one before, plus the current, changed by at most one square each way. The boat
   starts at rest, and finishes at rest on the dock. Positions and speeds are whole numbers by type.
 - The number of turns is the true minimum, with the currents included: the answer takes that many,
   and no legal course at any speed takes fewer.
-- Every course on the other side of the lighthouse takes at least two turns more, and the key's
-  short way is the quickest of them. A course's side is whether it passes due north of the
-  lighthouse an odd or an even number of times. The lighthouse stands inland.
+- Every course on the other side of the lighthouse takes more turns, and the key's short way is the
+  quickest of them. A course's side is whether it passes due north of the lighthouse an odd or an
+  even number of times.
+
+For every maze with currents:
+- The other side takes at least two turns more. The lighthouse stands inland.
 - The sea has its size's squares, and each current pushes one square across, up or down, or both.
 - The start and the dock are beside a shore, and not on or next to a current.
 
-The program checks these before it accepts a maze, and it's proved that no maze that breaks one
-gets through:
+The program checks these before it accepts a maze with currents, and it's proved that no such maze
+that breaks one gets through:
 - The answer is at least 15% longer than the short way.
 - Its channel is longer too: every line over water on the answer's side is at least 15% longer than
   the shortest one on the other side. A line runs between points of the grid, in legs of up to three
   squares each way. In both rules, each move or leg is rounded down to a thousandth of a square.
 - The number of turns is in its size's range, and a current pushes the answer at least once.
 
-For every list of speeds that's marked on a maze:
+For calm water:
+- A calm maze has the same land, lighthouse, boat and dock as the ordinary one of its size and seed,
+  and no current. Its answer takes the same side, and that channel is still at least 15% longer.
+- The program checks that the longer way is quicker before it accepts a calm maze. If both ways can
+  be sailed and the longer one is quicker, the maze is never refused.
+- A seed that's given is never swapped for another, and only `--calm` with `--seed` is ever refused
+  for having no maze.
+
+For every list of speeds that's marked on a maze, calm or not:
 - It's called docked exactly when its first speeds follow the rules to rest on the dock, and it
   stops at the first turn that does. It's called the long way exactly when it's on the answer's side.
 - A turn that's blamed for its steering or for touching land did break that rule, and steering comes
@@ -115,16 +143,23 @@ proved them.
   text and the two examples, and that no turn's number hides an arrowhead. It doesn't render the
   page or know how wide a sentence is, so how the sheets look is left to the eye. The printed rules
   are only compared with their expected wording.
+- That calm sheets show what was proved, and don't mention currents. test/sail_in_calm_water.py rubs
+  the currents off nine ordinary keys and solves what's left. Then it expects a refusal, or the same
+  chart and all of the checks above.
+- That the logs widen for a calm maze of more than 28 turns. No such seed is known, so only the blank
+  log is tried, by itself.
 - That a sheet fits one page of A4 or US Letter. If Chromium is installed, test/print.sh prints
   both sheets on US Letter too.
 - That the answer's side is also the longer one for a string that's pulled tight around the land.
 - That the list of legs is complete, that a sea has no lakes, and that no current pushes straight
   onto land.
 - That a seed leads to a maze at all. The program grows new seas until one has a good course.
-- That a seed keeps its maze and its sheets as the program changes, for one seed of each size.
+- That a seed keeps its maze and its sheets as the program changes, for one seed of each size
+  and one calm one.
 - Reading a class's file, giving each log its heading's maze, the order of the logs and of the best
-  speeds, and the wording of the marks. test/mark_a_class.py marks 2,000 made-up logs on five mazes
-  from the sheets alone, and compares every line. It also times 300 logs against one.
+  speeds, and the wording of the marks. test/mark_a_class.py marks 2,800 made-up logs on five
+  ordinary mazes and two calm ones from the sheets alone, and compares every line. It also times 300
+  logs against one.
 - That the table above has the program's sizes and ranges.
 - The command line, and the rest of saving.
 
