@@ -3,7 +3,7 @@ import io
 import system
 import ./class_file { BadFile, Heading, Problem }
 import ./marking
-import ./maze { Maze, Scale }
+import ./maze { Maze, Scale, is_same_sea }
 import ./sheet
 
 // Makes a sea maze for a boat that keeps its speed, and prints it as SVG.
@@ -56,6 +56,10 @@ fn make_sheets(options: Options) {
 fn choose_maze(options: Options) -> (Heading, Maze) {
   claim if succeeds { result.1.is_calm() == options.calm }
   claim if succeeds and options.seed is some(seed) { result.0.seed == seed }
+  claim if succeeds {
+    is_same_sea(result.1, maze.make(result.0.seed, result.0.scale))
+  }
+
   claim if fails { options.calm and options.seed is not none }
 
   scale = options.size else Scale.medium
