@@ -79,61 +79,61 @@ maze is made once, which takes most of the time.
 
 ## What's proved
 
-For every maze that it makes, calm or not:
+The proofs are about making a maze and sailing a log on it. The work around that is only tested:
+reading the options and the class's file, passing on the right maze, drawing the sheets and wording
+the marks. Nor is it proved that the program always finishes, or that it can't crash.
+
+The *answer* is the key's red course, and the *short way* is its dashed one. A course's *side* is
+whether it passes due north of the lighthouse an odd or an even number of times, so an extra lap
+changes it. A side's *channel* is its shortest line over water from the boat to the dock. That line
+runs between points of the grid, in legs of up to three squares each way. Lengths are added up with
+each move or leg rounded down to a thousandth of a square.
+
+For every maze, calm or not:
 - No move of either course touches land anywhere along its length, not even at a corner. No legal
   move ends off the chart.
 - Each move is the one before, plus the current, changed by at most one square each way. The boat
-  starts at rest, and finishes at rest on the dock. Positions and speeds are whole numbers by type.
+  starts at rest, and finishes at rest on the dock. Positions and speeds are whole numbers.
 - The number of turns is the true minimum, with the currents included: the answer takes that many,
   and no legal course at any speed takes fewer.
-- Every course on the other side of the lighthouse takes more turns, and the key's short way is the
-  quickest of them. A course's side is whether it passes due north of the lighthouse an odd or an
-  even number of times.
+- Every course on the other side from the answer takes more turns, and the short way is the quickest
+  of them.
+- The answer's channel is at least 15% longer than the other side's.
+- The shapes that the land is drawn from are exactly what a boat can hit, and the numbers for the
+  key's table add up turn by turn.
 
 For every maze with currents:
-- The other side takes at least two turns more. The lighthouse stands inland.
-- The sea has its size's squares, and each current pushes one square across, up or down, or both.
+- The answer is at least 15% longer than the short way, and at least two turns quicker.
+- Its number of turns is in its size's range, and a current pushes it at least once.
+- The sea has its size's squares, and the lighthouse stands inland.
+- Each current pushes one square across, up or down, or both.
 - The start and the dock are beside a shore, and not on or next to a current.
-
-The program checks these before it accepts a maze with currents, and it's proved that no such maze
-that breaks one gets through:
-- The answer is at least 15% longer than the short way.
-- Its channel is longer too: every line over water on the answer's side is at least 15% longer than
-  the shortest one on the other side. A line runs between points of the grid, in legs of up to three
-  squares each way. In both rules, each move or leg is rounded down to a thousandth of a square.
-- The number of turns is in its size's range, and a current pushes the answer at least once.
 
 For calm water:
 - A calm maze has the same land, lighthouse, boat and dock as the ordinary one of its size and seed,
-  and no current. Its answer takes the same side, and that channel is still at least 15% longer.
-- The program checks that the longer way is quicker before it accepts a calm maze. If both ways can
-  be sailed and the longer one is quicker, the maze is never refused.
-- A seed that's given is never swapped for another, and only `--calm` with `--seed` is ever refused
-  for having no maze.
+  and no current.
+- Its answer takes the same side as the ordinary one's. But it may save only one turn, and now and
+  then it's shorter than the short way, which can swing wide of its channel.
+- Taking the currents away gives a maze whenever both sides can still be sailed and the longer one
+  is still quicker. That `--calm` and `--mark` refuse no such seed is only tested.
+- A seed that you give is never swapped for another, and a sheet is never refused for having no maze
+  unless you give both `--calm` and `--seed`.
 
-For every list of speeds that's marked on a maze, calm or not:
-- It's called docked exactly when its first speeds follow the rules to rest on the dock, and it
-  stops at the first turn that does. It's called the long way exactly when it's on the answer's side.
+For every log that's marked, in calm water or not:
+- It's called docked exactly when its speeds follow the rules to rest on the dock, and it stops at
+  the first turn that does. It's called the long way exactly when it's on the answer's side.
 - A turn that's blamed for its steering or for touching land did break that rule, and steering comes
   first. A log is only unfinished if all of its speeds were legal.
 - Following any best speeds docks in exactly the turns to go, and there's always one to follow until
   then. Nothing docks sooner, and no best speed is left out. A boat that's told it has no way to
   dock has none.
 - Each legal turn that wasn't best has a note with the right cost and best speeds, until there's no
-  way to dock. So does the next turn of a boat that could still dock. There are no other notes, and
-  they're in turn order.
+  way to dock. If the boat hasn't docked but still could, a last note gives its turns to go and best
+  speeds. There are no other notes, and they're in turn order.
 - No cost is negative, and a docked log's costs add up to its turns beyond the printed minimum.
 
-Those proofs begin after the file is read, and stop before the marks are put into words.
-
-It's also proved that `--save` prints nothing until it has finished saving, so a closed pipe can't
-leave a puzzle without its key.
-
-The proofs about a maze stop before any SVG is written. They reach the corners of each square's
-land, which enclose exactly what a boat can hit, and the numbers for the key's log, which add up
-turn by turn. They don't show that the program finishes, or that it can't panic. Overflow, indexes
-and a chart's having rows of the right size are checked at run time wherever the compiler hasn't
-proved them.
+`--save` lists nothing until it has finished saving, so a closed pipe can't leave a puzzle without
+its key.
 
 ## What's only tested
 
