@@ -202,6 +202,43 @@ test "every bad line is named, and nothing is marked" with scenarios {
   })
 }
 
+test "a mistyped heading is a bad line, and not a student" with scenarios {
+  with_tool(() => {
+    (file, number) = each(
+      (
+        "small sea, seed 58\nAnn: (1, 1)\nSmall calm sea, seed 58:\nBen: (1, 1) (2, 2) (2, 3) (1, 4) (0, 3) (-1, 2) (-2, 1) (-3, 0) (-4, -1) (-3, -2) (-2, -1) (-1, 0) (0, 0)\n",
+        3,
+      ),
+      ("small sea, seed 9\nAnn: (-1, -1)\n\nBen (SEED no. 58): (1, 1)\n", 4),
+    )
+    write_file("class.txt", file)
+    why =
+      "a heading is written like `small sea, seed 9`, with no colon, and a name can't look like one"
+    expect run_command("--mark class.txt")
+      == CommandResult { exit_code: 1, stderr: "sea-maze: line {number}: {why}\n" }
+  })
+}
+
+test "a student may be called Seed, or have a number" with scenarios {
+  with_tool(() => {
+    write_file(
+      "class.txt",
+      "small sea, seed 9\nTom Seed: (-1, -1)\n7B Tom Seed:\nChelsea 2: (-1, -1) (-2, -1)\n",
+    )
+    marks = """
+      small sea, seed 9: 12 turns
+      Tom Seed: unfinished at (18, 16)
+        11 to go from turn 2; best: (-2, -2) (-2, -1)
+      7B Tom Seed: unfinished at (19, 17)
+        12 to go from turn 1; best: (-1, -1)
+      Chelsea 2: unfinished at (16, 15)
+        10 to go from turn 3; best: (-3, -2)
+
+      """
+    expect run_command("--mark class.txt") == CommandResult { stdout: marks }
+  })
+}
+
 test "a log with no heading above it is a bad line" with scenarios {
   with_tool(() => {
     write_file("class.txt", "Ann: (-1, -1)\nsmall sea, seed 9\n")
