@@ -70,6 +70,65 @@ test "a name isn't empty or a heading, and has no colon" {
   expect bad_lines("small sea, seed 9\n{line}") == [(2, :malformed)]
 }
 
+type Slip = capital | dropped | doubled | space | mark | word
+
+fn Slip.made_on(self, letter: Str) -> Text {
+  match self {
+    :capital => letter.upper_ascii()
+    :dropped => ""
+    :doubled => letter.repeat(2)
+    :space => " {letter}"
+    :mark => "{letter}#"
+    :word => "{letter} (nº) "
+  }
+}
+
+// Each slip is made on one letter. The word "seed" only gets capitals, and the number is left
+// alone.
+fn mistyped(heading: Heading, slips: [(u8, Slip)]) -> Text {
+  text = heading.text()
+  word_at = text.find_bytes("seed") else panic("a heading has the word seed")
+  var letters: List<Text> = List.filled_by(text.size, i => text[i..i + 1])
+  for (place, slip) in slips {
+    at = Int(place) % (word_at + "seed ".size)
+    if slip is :capital or not (word_at <= at < word_at + "seed".size) {
+      letters[at] = slip.made_on(letters[at])
+    }
+  }
+
+  letters.join("")
+}
+
+test "no log is put under the heading before a mistyped one" (
+  heading: Heading,
+  slips: List<(u8, Slip)>,
+) {
+  line = mistyped(heading, slips) + each("", ":", " : (0, 1)", ": 12 turns")
+  sections = parse("small sea, seed 9\n{line}\nBen:") catch e {
+    expect e.lines.map(bad => bad.number) == [2]
+    return
+  }
+
+  expect sections[0].logs == []
+}
+
+test "a name is refused just when it has the letters seed, and a digit somewhere after them" {
+  others = ["", "Tom ", "see", "se ed", "é٣/;"]  // ٣ is an Arabic digit.
+  (seeds, digits) = (["seed", "Linseeds", "sEeD"], ["0", "9"])
+  pieces = others[..] + seeds + digits
+  for a in pieces {
+    for b in pieces {
+      for c in pieces {
+        is_refused = [(a, b), (a, c), (b, c)].any(((x, y)) => seeds.has(x) and digits.has(y))
+        for speeds in ["", " (0, 1)"] {
+          refused = bad_lines("small sea, seed 9\nA{a}{b}{c}:{speeds}").map(bad => bad.0)
+          expect refused == if is_refused { [2] } else { [] }
+        }
+      }
+    }
+  }
+}
+
 test "a speed is two numbers of one to nine digits, in brackets" {
   speeds = each(
     "(0.5, 1)",
