@@ -65,7 +65,7 @@
   its words have no capitals or extra spaces. Calm and ordinary headings may be mixed.
 - A calm heading whose seed has no calm maze is a bad line. That takes making the maze, so it's only
   named once the file has no other kind of bad line.
-- A name isn't empty or a heading, has no colon, and may repeat. It's printed as it was written.
+- A name isn't empty, has no colon, and may repeat. It's printed as it was written.
 - A speed's numbers have one to nine digits, perhaps after `-` or `−`. Minus is printed as `-`.
 - Blank lines, Windows line ends, a leading byte order mark, and spaces and tabs around a heading,
   name, bracket or speed's number are ignored. Blank lines count in line numbers.

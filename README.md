@@ -72,6 +72,12 @@ have any number of headings. Under one like `small calm sea, seed 58`, logs are 
 A boat's turns to go are the fewest in which it could still dock, by either side. A turn's best
 speeds are all the legal ones that lower that by one, and its cost is the turns that it lost.
 
+A name can't look like a heading. If it has the letters `seed`, in any mix of capitals, with a digit
+from 0 to 9 anywhere after them, it makes a bad line, whether or not speeds follow. So
+`Small calm sea, seed 58:` is a bad line, and `Tom Seed` and `7B Tom Seed` are names. This doesn't
+catch every slip. `small sea, sead 58:` is still taken for a student, and the logs below it are
+marked on the maze before.
+
 The exit code is 0 however the students did. It's 1 if the file can't be read, if the marks can't be
 written, or if the file has bad lines. Then each bad line is named, and nothing is marked. A calm
 heading whose seed has no calm maze is a bad line too, and is named once the others are mended. Each

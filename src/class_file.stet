@@ -26,6 +26,7 @@ pub data Section { line_number: Int, heading: Heading, logs: List<StudentLog> = 
 pub table Problem | message: LogLine {
   not_utf8        | "this isn't UTF-8 text"
   malformed       | "expected a heading, like `small sea, seed 9`, or a log, like `Ann: (0, -1)`"
+  like_a_heading  | "a heading is written like `small sea, seed 9`, with no colon, and a name can't look like one"
   no_heading      | "this log has no heading above it"
   no_calm_maze    | "this seed has no calm maze, as its longer way isn't quicker in calm water"
 }
@@ -58,7 +59,7 @@ fn add_line(edit sections: List<Section>, line_number: Int, bytes: [u8]) {
   if parse_heading(line) is some(heading) {
     sections.push(Section { line_number, heading })
   } else {
-    log = parse_log(line) else fail Problem.malformed
+    log = parse_log(line)
     edit section = sections.last() else fail Problem.no_heading
     section.logs.push(log)
   }
@@ -73,11 +74,23 @@ fn parse_heading(text: Str) -> Heading? {
   if heading.text() == text { heading } else { none }
 }
 
-fn parse_log(line: Str) -> StudentLog? {
-  (label, some(entries)) = line.cut(':') else return none
+fn parse_log(line: Str) -> StudentLog {
+  (label, some(entries)) = line.cut(':') else fail Problem.malformed
   name = label.trim_chars(blanks)
-  if name.is_empty() or parse_heading(name) is not none { return none }
+  if name.is_empty() { fail Problem.malformed }
+  if looks_like_a_heading(name) { fail Problem.like_a_heading }
+  speeds = parse_speeds(entries) else fail Problem.malformed
+  StudentLog { name, speeds }
+}
 
+// If a mistyped heading were taken for a student, the logs below it would get the wrong maze.
+fn looks_like_a_heading(name: Str) -> Bool {
+  lower = name.lower_ascii()
+  (_, some(after)) = lower.cut_text("seed") else return false
+  after.bytes.any(byte => byte.is_digit())
+}
+
+fn parse_speeds(entries: Str) -> List<Vector>? {
   var speeds = List<Vector>(), rest = entries
   while not rest.is_empty() {
     (entry, some(after)) = rest.cut(')') else return none
@@ -86,7 +99,7 @@ fn parse_log(line: Str) -> StudentLog? {
     rest = after
   }
 
-  StudentLog { name, speeds }
+  speeds
 }
 
 fn parse_number(padded: Str) -> Int? {

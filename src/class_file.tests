@@ -43,7 +43,6 @@ test "a heading has to be worded as on the sheet" {
     "small sea, seed 09",
     "small sea, seed −9",
     "small sea, seed 9223372036854775808",
-    "small sea, seed 9: 12 turns",
     "calm small sea, seed 9",
     "calm sea, seed 9",
     "small Calm sea, seed 9",
@@ -57,17 +56,20 @@ test "a heading has to be worded as on the sheet" {
   expect bad_lines("small sea, seed 9\n{line}") == [(2, :malformed)]
 }
 
-test "a name isn't empty or a heading, and has no colon" {
+test "a name isn't empty, and has no colon" {
+  line = each(": (0, 1)", " \t:", "A:B: (0, 1)", "Ann (0, 1)")
+  expect bad_lines("small sea, seed 9\n{line}") == [(2, :malformed)]
+}
+
+test "a name isn't a heading, whatever follows it" {
   line = each(
-    ": (0, 1)",
-    " \t:",
     "small sea, seed 10:",
     "small calm sea, seed 10:",
     "small sea, seed 9 : (0, 1)",
-    "A:B: (0, 1)",
-    "Ann (0, 1)",
+    "small sea, seed 9: 12 turns",
   )
-  expect bad_lines("small sea, seed 9\n{line}") == [(2, :malformed)]
+  expect bad_lines("small sea, seed 9\n{line}") == [(2, :like_a_heading)]
+  expect bad_lines(line) == [(1, :like_a_heading)]
 }
 
 type Slip = capital | dropped | doubled | space | mark | word
@@ -92,7 +94,7 @@ fn mistyped(heading: Heading, slips: [(u8, Slip)]) -> Text {
   for (place, slip) in slips {
     at = Int(place) % (word_at + "seed ".size)
     if slip is :capital or not (word_at <= at < word_at + "seed".size) {
-      letters[at] = slip.made_on(letters[at])
+      letters[at] = slip.made_on(text[at..at + 1])
     }
   }
 

@@ -188,6 +188,9 @@ test "an empty file prints nothing" with scenarios {
   })
 }
 
+const like_a_heading =
+  "a heading is written like `small sea, seed 9`, with no colon, and a name can't look like one"
+
 test "every bad line is named, and nothing is marked" with scenarios {
   with_tool(() => {
     write_file(
@@ -197,7 +200,7 @@ test "every bad line is named, and nothing is marked" with scenarios {
     expected = "expected a heading, like `small sea, seed 9`, or a log, like `Ann: (0, -1)`"
     expect run_command("--mark class.txt") == CommandResult {
       exit_code: 1,
-      stderr: "sea-maze: line 4: {expected}\nsea-maze: line 5: {expected}\n",
+      stderr: "sea-maze: line 4: {expected}\nsea-maze: line 5: {like_a_heading}\n",
     }
   })
 }
@@ -212,10 +215,8 @@ test "a mistyped heading is a bad line, and not a student" with scenarios {
       ("small sea, seed 9\nAnn: (-1, -1)\n\nBen (SEED no. 58): (1, 1)\n", 4),
     )
     write_file("class.txt", file)
-    why =
-      "a heading is written like `small sea, seed 9`, with no colon, and a name can't look like one"
     expect run_command("--mark class.txt")
-      == CommandResult { exit_code: 1, stderr: "sea-maze: line {number}: {why}\n" }
+      == CommandResult { exit_code: 1, stderr: "sea-maze: line {number}: {like_a_heading}\n" }
   })
 }
 
