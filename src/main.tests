@@ -74,6 +74,27 @@ test "a wrong option makes no maze" with scenarios {
   })
 }
 
+test "an option that's given twice is wrong, even with the same value" with scenarios {
+  with_tool(() => {
+    write_file("a.txt", "small sea, seed 9\nAnn:\n")
+    write_file("b.txt", "small sea, seed 58\nBen:\n")
+    (option, arguments) = each(
+      ("--mark", "--mark a.txt --mark b.txt"),
+      ("--mark", "--mark a.txt --mark a.txt"),
+      ("--seed", "--size small --seed 1 --seed 2 --save mazes"),
+      ("--seed", "--seed=2 --size small --seed 2"),
+      ("--size", "--size small --size small --seed 2 --save mazes"),
+      ("--save", "--size small --seed 2 --save others --save mazes"),
+      ("--calm", "--calm --size small --seed 58 --calm"),
+      ("--key", "--size small --seed 2 --key --key"),
+    )
+    refused = run_command(arguments)
+    expect refused.exit_code == 2 and refused.stdout == ""
+    expect refused.stderr.contains("{option} was given twice")
+    for folder in ["mazes", "others"] { expect read_file("{folder}/small-2.svg") is none }
+  })
+}
+
 test "a reader that goes away ends the tool with 141" with scenarios {
   with_tool(() => {
     process = start_command("--size small --seed 3")
