@@ -95,6 +95,32 @@ test "an option that's given twice is wrong, even with the same value" with scen
   })
 }
 
+// Returns a good value for an option, by the word that follows it in the help. A flag has none.
+table value_for(word: Str) -> Str {
+  "N"      => "2"
+  "NAME"   => "small"
+  "FOLDER" => "mazes"
+  "FILE"   => "class.txt"
+  else     => ""
+}
+
+test "no option that the help lists can be given twice" with scenarios {
+  with_tool(() => {
+    write_file("class.txt", "")
+    help = run_command("--help").stdout
+    lines = help.lines().filter(line => line.starts_with("  --"))
+    expect lines.size >= 6
+    for line in lines {
+      [option, word, ..] = line.words().list() else panic("an option has its help")
+      once = "{option} {value_for(word)}"
+      expect run_command("{once} {once}") == CommandResult {
+        exit_code: 2,
+        stderr: "sea-maze: {option} was given twice (see --help)\n",
+      }
+    }
+  })
+}
+
 test "a reader that goes away ends the tool with 141" with scenarios {
   with_tool(() => {
     process = start_command("--size small --seed 3")
