@@ -43,6 +43,8 @@
   replacing any files with those names. It can't be combined with `--key`.
   If the key can't be written, the puzzle that was just saved stays and is listed, and the exit code
   is 1.
+- An option that's given twice is wrong even with the same value, or with none. Nothing is then
+  marked, printed or saved.
 - A closed pipe ends the program quietly with 141, and a `--help` that can't be written with 101.
 
 ### Calm water

@@ -27,8 +27,9 @@ that can be done the short way.
 | `large` | 37 × 30 | 20 to 28 |
 
 Each sheet shows its size and seed, which make the same maze again. A large maze takes about a
-second, or now and then ten, and the others much less. The exit code is 2 for a wrong option, and 1
-if a sheet or its name can't be written, or if a seed has no calm maze.
+second, or now and then ten, and the others much less. The exit code is 2 for a wrong option, which
+includes any that's given twice. It's 1 if a sheet or its name can't be written, or if a seed has no
+calm maze.
 
 ## Calm water, for a first lesson
 

@@ -100,8 +100,24 @@ fn mark_class(file: Path) {
   io.with_stdout(add => add(report))
 }
 
+// cli.read keeps an option's last value, and even its reject_repeats lets a flag be repeated. It
+// takes no value that begins with two dashes as a word of its own, so each such word is an option.
+fn read_options() -> Options {
+  var given = List<Text>()
+  for word in Env.args() {
+    name: Text = if word == "-h" { "--help" } else { word.cut('=').0 }
+    if name.starts_with("--") and given.has(name) {
+      fail cli.invalid("sea-maze", "{system.unquoted_line(name)} was given twice")
+    }
+
+    given.push(name)
+  }
+
+  cli.read<Options>("sea-maze")
+}
+
 fn main() -> u8 {
-  options = cli.read<Options>("sea-maze") catch e { return cli.report(e) }
+  options = read_options() catch e { return cli.report(e) }
   run(options) catch e {
     match e {
       io.Error(error) => Log.line("sea-maze: {error}")

@@ -87,11 +87,21 @@ test "an option that's given twice is wrong, even with the same value" with scen
       ("--save", "--size small --seed 2 --save others --save mazes"),
       ("--calm", "--calm --size small --seed 58 --calm"),
       ("--key", "--size small --seed 2 --key --key"),
+      ("--help", "--help -h"),
     )
     refused = run_command(arguments)
     expect refused.exit_code == 2 and refused.stdout == ""
     expect refused.stderr.contains("{option} was given twice")
     for folder in ["mazes", "others"] { expect read_file("{folder}/small-2.svg") is none }
+  })
+}
+
+test "two options may have the same value, even one that looks like an option" with scenarios {
+  with_tool(() => {
+    expect run_command("--size small --seed 2 --save 2")
+      == CommandResult { stdout: "2/small-2.svg\n2/small-2-key.svg\n" }
+    expect run_command("--size small --seed 2 --save=--seed")
+      == CommandResult { stdout: "--seed/small-2.svg\n--seed/small-2-key.svg\n" }
   })
 }
 
