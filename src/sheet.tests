@@ -106,3 +106,15 @@ test "the key says \"only\" of the short way's length just when it's the shorter
   printed = key(calm_maze(147, :medium), "")
   expect printed.contains("course, 40.4 squares") and printed.contains("lighthouse, 41.7 squares")
 }
+
+test "a key that doesn't say \"only\" gives the two channels, in the next note" {
+  set_time_limit(120s)
+  (seed, scale, dashed, red) =
+    each((105929, maze.Scale.small, "20.8", "24.8"), (147, maze.Scale.medium, "33.9", "39.5"))
+  printed = key(calm_maze(seed, scale), "")
+  notes = printed.lines().filter(line => line.contains("xml:space"))
+  expect notes.size == 5 and notes[1].contains(">Dashed arrows")
+  expect notes[2].contains(
+    ">The shortest line over water is {dashed} squares on the dashed side and {red} on the red. The dashed course swings wide of it.<"
+  )
+}
