@@ -8,7 +8,8 @@ if ! command -v chromium > /dev/null; then
 fi
 
 "$PROGRAM" --size small --seed 3 --save .
-for sheet in small-3 small-3-key; do
+"$PROGRAM" --size small --seed 105929 --calm --save .  # Its key has an extra note.
+for sheet in small-3 small-3-key small-calm-105929-key; do
   chromium --headless --no-sandbox --user-data-dir=profile --print-to-pdf="$sheet.pdf" \
     "$sheet.svg" > browser.log 2>&1
   pages=$(grep -ac '^/MediaBox \[0 0 612 792\]' "$sheet.pdf")

@@ -29,8 +29,8 @@ if len(sys.argv) == 3:
     cases = [(sys.argv[1], seed) for seed in range(int(sys.argv[2]))]
 else:
     # Small 0's long way saves one turn, 9's is slower, 25's ties, and 82's is beyond the range.
-    # Medium 147's answer is shorter than its dashed course.
-    cases = [("small", seed) for seed in (-(2**63), -7, 0, 9, 25, 58, 82)]
+    # Small 105929's and medium 147's answers are shorter than their dashed courses.
+    cases = [("small", seed) for seed in (-(2**63), -7, 0, 9, 25, 58, 82, 105929)]
     cases += [("medium", 147), ("large", 0)]
 for case in cases:
     check_calm(*case)

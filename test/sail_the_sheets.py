@@ -366,6 +366,27 @@ def check_numbers_hide_nothing(key):
         assert not any(map(number.covers, middles + others)), f"{number.text} hides something"
 
 
+def check_lesson(key, red_channel, dashed_channel):
+    """A key's own figures show that the red way is the longer: its courses', or else its channels'."""
+    notes = [mark.text for mark in key.find("notes")]
+    assert len(notes) == (4 if "lighthouse, only" in notes[1] else 5), "the key doesn't say why"
+    if len(notes) == 4:
+        dashed, red = key.number(r"only ([\d.]+) squares"), key.number(r"course, ([\d.]+) squares")
+    else:
+        figures = re.fullmatch(
+            r"The shortest line over water is (\d+\.\d) squares on the dashed side"
+            r" and (\d+\.\d) on the red\. The dashed course swings wide of it\.",
+            notes[2],
+        )
+        dashed, red = map(float, figures.groups())
+        assert key.number(r"lighthouse, ([\d.]+) squares") > dashed
+
+        # A leg is a square or more, and is cut to a thousandth.
+        for figure, channel in [(dashed, dashed_channel), (red, red_channel)]:
+            assert abs(figure - channel) <= 0.05 + 0.001 * channel
+    assert dashed < red
+
+
 def check(size, seed, calm=False):
     print(size, seed, flush=True)
     arguments = ["--size", size, f"--seed={seed}"] + ["--calm"] * calm
@@ -406,6 +427,7 @@ def check(size, seed, calm=False):
     lines, strings = puzzle.grid_lines(), puzzle.taut_strings()
     assert lines[long_side] > 1.149 * lines[short_side], lines
     assert strings[long_side] > strings[short_side], strings
+    check_lesson(key, lines[long_side], lines[short_side])
 
     assert puzzle.number(r"done in (\d+) turns") == long_turns
     assert key.number(r"long way around takes (\d+)") == long_turns
