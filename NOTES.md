@@ -56,7 +56,8 @@
   one has at least two turns to spare.
 - A calm sheet neither shows nor mentions currents. Its rules are numbered 1 to 5.
 - The short way's course may swing so wide that it's no shorter than the answer (medium, seed 147).
-  Then the key doesn't say "only" before its length.
+  Unless it's more than a tenth of a square shorter, the key doesn't say "only" before its length,
+  and the next note gives the two sides' shortest lines over water, to one decimal place.
 - Its name is `SIZE calm sea, seed SEED`, and its files are SIZE-calm-SEED.svg and
   SIZE-calm-SEED-key.svg.
 

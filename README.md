@@ -42,6 +42,9 @@ are. So a class can sail a sea without its currents one day, and with them the n
 Calm sheets don't show or mention currents, and are named like `small calm sea, seed 58`. Their turns
 and courses are those for calm water, so the turns may be more or fewer, even outside the table above.
 
+Now and then the short way's quickest course swings so wide that it's no shorter than the answer.
+The key then gives the shortest line over water on each side too, to show which way is the longer.
+
 About one seed in six has no calm maze, because its longer way is only the quicker one with the
 currents. `--calm` then says so, and makes nothing. Without `--seed` it always picks a seed that
 works, so it's easiest to make the calm sheet first, and use its seed for the next lesson.

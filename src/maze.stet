@@ -128,6 +128,33 @@ spec fn has_longer_channel(maze: Maze) -> Bool {
   }
 }
 
+// Whether this is the length of the shortest line over water on a course's side.
+spec fn is_channel(maze: Maze, course: [Vector], length: Int) -> Bool {
+  end = End { point: maze.dock, side: side_of(maze.lighthouse, course) }
+  has_line(maze.chart, maze.lighthouse, maze.start, end, length) and every line: Line {
+    if leads_to(maze.chart, maze.lighthouse, maze.start, line, end) {
+      length_of(line.points) >= length
+    }
+  }
+}
+
+// The lengths of the shortest lines over water, on the long way's side and on the short way's.
+pub data Channels { long: Int, short: Int }
+
+pub fn Maze.channels(self) -> Channels {
+  claim is_channel(self, @long_way, result.long) and is_channel(self, @short_way, result.short)
+
+  // The figures never contradict the lesson.
+  claim if has_longer_channel(self) { result.long * 100 >= result.short * 115 }
+
+  lines = shortest_lines(@chart, @lighthouse, @start)
+  long = lines.get(End { point: @dock, side: @long_side })
+    else panic("a maze is only made if both of its channels were found")
+  short = lines.get(End { point: @dock, side: @long_side.other() })
+    else panic("a maze is only made if both of its channels were found")
+  Channels { long, short }
+}
+
 // The same seed and scale always make the same maze.
 pub fn make(seed: Int, scale: Scale) -> Maze {
   claim result.chart.width == scale.width and result.chart.height == scale.height

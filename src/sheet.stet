@@ -1,10 +1,10 @@
 // Lays out the printed pages.
 import markup
 import ./chart { Chart }
-import ./distance
+import ./distance { per_square, track_length }
 import ./grid { Vector, zero }
 import ./labels
-import ./maze { Maze }
+import ./maze { Channels, Maze }
 import ./picture { ink, unit }
 import ./sailing
 import ./tile { Tile }
@@ -16,6 +16,7 @@ const margin = 40
 const text_width = page_width - 2 * margin
 const chart_top = 96
 const text_top = 758
+const line_height = 18
 
 // Returns the puzzle as an SVG file. `name` says which maze it is, so that its key can be made.
 pub fn puzzle(maze: Maze, name: Str) -> Text {
@@ -62,25 +63,40 @@ const rule_for_currents: List<Text> = [
 pub fn key(maze: Maze, name: Str) -> Text {
   lead = "The long way around takes {maze.turns()} turns. The short way takes {maze.short_way_turns()} at best."
   courses: Html = "{picture.course(maze.short_way, :dashed)}{picture.course(maze.long_way, :solid)}"
+  notes = key_notes(maze)
+  log = answer_log(maze, text_top + line_height * notes.size + 8)
+  drawn = fitted_chart(maze, "{courses}{labels.turn_numbers(maze.long_way, maze.short_way)}")
+  page("A Maze With Momentum: Key", name, lead, "{drawn}{paragraph(notes)}{log}")
+}
+
+fn key_notes(maze: Maze) -> List<Text> {
+  (red, dashed) = (track_length(maze.long_way), track_length(maze.short_way))
 
   // In calm water, the short way's course may swing so wide that it's no shorter than the answer.
-  only = if is_plainly_shorter(maze.short_way, maze.long_way) { "only " } else { "" }
+  swings_wide = not is_plainly_shorter(dashed, red)
+  only = if swings_wide { "" } else { "only " }
+  var notes: List<Text> = [
+    "Solid red arrows: the quickest course, {squares(red)} squares long. Other courses may tie with it, but none is quicker.",
+    "Dashed arrows: the quickest course on the other side of the lighthouse, {only}{squares(dashed)} squares long.",
+  ]
+
+  if swings_wide { notes.push(channels_note(maze.channels())) }
   plus_current = if maze.is_calm() { "" } else { "plus the current, " }
-  notes: List<Text> = [
-    "Solid red arrows: the quickest course, {squares(maze.long_way)} squares long. Other courses may tie with it, but none is quicker.",
-    "Dashed arrows: the quickest course on the other side of the lighthouse, {only}{squares(maze.short_way)} squares long.",
+  notes + [
     "A ring is a turn at rest. In the table, each speed is the one before it, {plus_current}plus the steering.",
     "The boat starts at {pair(maze.start)} with speed (0, 0), and each position is the one before it plus the speed.",
   ]
-  drawn = fitted_chart(maze, "{courses}{labels.turn_numbers(maze.long_way, maze.short_way)}")
-  page("A Maze With Momentum: Key", name, lead, "{drawn}{paragraph(notes)}{answer_log(maze)}")
 }
 
-fn answer_log(maze: Maze) -> Html {
+fn channels_note(channels: Channels) -> Text {
+  "The shortest line over water is {squares(channels.short)} squares on the dashed side and {squares(channels.long)} on the red. The dashed course swings wide of it."
+}
+
+fn answer_log(maze: Maze, top: Int) -> Html {
   headings: [Str] = ["Current", "Steering", "Speed", "Position"]
   first_row = if maze.is_calm() { 1 } else { 0 }
   columns = sailing.log(maze.chart, maze.long_way).map(turn => copy log_column(turn)[first_row..])
-  log_table(headings[first_row..], columns, 838, 24)
+  log_table(headings[first_row..], columns, top, 24)
 }
 
 fn log_column(turn: sailing.Turn) -> List<Text> {
@@ -90,20 +106,18 @@ fn log_column(turn: sailing.Turn) -> List<Text> {
 
 fn pair(vector: Vector) -> Text { "({vector.x}, {vector.y})".replace("-", "−") }
 
-fn squares(track: [Vector]) -> Text {
-  (F64(distance.track_length(track)) / F64(distance.per_square)).to_fixed(1)
-}
+fn squares(length: Int) -> Text { (F64(length) / F64(per_square)).to_fixed(1) }
 
-// Whether a track is shorter than another by enough to show in their printed lengths.
-fn is_plainly_shorter(track: [Vector], other: [Vector]) -> Bool {
-  distance.track_length(other) - distance.track_length(track) > distance.per_square / 10
-}
+// Whether a length is less than another by enough to show when they're printed.
+fn is_plainly_shorter(length: Int, other: Int) -> Bool { other - length > per_square / 10 }
 
 // Sets lines of text under the chart.
 fn paragraph(lines: [Text]) -> Html {
   var rows = List<Html>()
   for i, line in lines {
-    rows.push("<text x='{margin}' y='{text_top + 18 * i}' xml:space='preserve'>{line}</text>\n")
+    rows.push(
+      "<text x='{margin}' y='{text_top + line_height * i}' xml:space='preserve'>{line}</text>\n"
+    )
   }
 
   "<g id='notes'>{rows}</g>"
