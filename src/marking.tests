@@ -28,6 +28,87 @@ test "a log that docks is told its way, and what each slow turn cost" {
     """
 }
 
+test "a log that docks after any number of extra laps is told so" {
+  file = """
+    small sea, seed 9
+    Lap: (-1, -1) (-2, -2) (-3, -1) (-4, -1) (-2, -1) (-1, -2) (0, -3) (1, -2) (2, -2) (2, -1) (3, 0) (3, 1) (2, 1) (1, 1) (0, 1) (0, 1) (0, 1) (0, 2) (-1, 2) (-2, 1) (-3, 0) (-4, 0) (-2, 0) (-1, -1) (-1, -2) (0, -3) (1, -2) (2, -2) (2, -1) (1, 0) (0, 0)
+    Short lap: (-1, -1) (0, -2) (1, -3) (1, -2) (0, -2) (0, -1) (0, -1) (0, -1) (-1, -1) (-2, -1) (-3, -1) (-3, 0) (-2, 1) (-2, 2) (-1, 2) (0, 3) (1, 2) (1, 1) (2, 0) (4, 0) (3, 0) (2, -1) (1, -2) (0, -2) (0, -1) (0, -1) (0, -1) (-1, -1) (-2, -1) (-2, -1) (-2, 0) (-1, 0) (0, 0)
+    Two laps: (-1, -1) (-2, -2) (-3, -1) (-4, -1) (-2, -1) (-1, -2) (0, -3) (1, -2) (2, -2) (2, -1) (3, 0) (3, 1) (2, 1) (1, 1) (0, 1) (0, 1) (0, 1) (0, 2) (-1, 2) (-2, 1) (-3, 0) (-4, 0) (-2, 0) (-1, -1) (-1, -2) (0, -3) (1, -2) (2, -2) (2, -1) (3, 0) (3, 1) (2, 1) (1, 1) (0, 1) (0, 1) (0, 1) (0, 2) (-1, 2) (-2, 1) (-3, 0) (-4, 0) (-2, 0) (-1, -1) (-1, -2) (0, -3) (1, -2) (2, -2) (2, -1) (1, 0) (0, 0)
+
+    """
+
+  expect marked(file) == """
+    small sea, seed 9: 12 turns
+    Lap: docked in 31 turns, with an extra lap
+      turn 11 cost 7; best: (1, 0)
+      turn 12 cost 2; best: (2, 0) (2, 1)
+      turn 15 cost 1; best: (0, -1) (0, 0)
+      turn 16 cost 2; best: (0, -1)
+      turn 17 cost 3; best: (0, -1) (1, -1)
+      turn 18 cost 4; best: (0, 0)
+    Short lap: docked in 33 turns, with an extra lap
+      turn 2 cost 2; best: (-2, -2) (-2, -1)
+      turn 11 cost 2; best: (-2, -1) (-2, 0)
+      turn 12 cost 3; best: (-2, 0)
+      turn 14 cost 4; best: (-1, 0) (-1, 1)
+      turn 16 cost 4; best: (-1, 1) (0, 1)
+      turn 18 cost 2; best: (0, 1)
+      turn 19 cost 4; best: (1, 1)
+    Two laps: docked in 50 turns, with an extra lap
+      turn 11 cost 7; best: (1, 0)
+      turn 12 cost 2; best: (2, 0) (2, 1)
+      turn 15 cost 1; best: (0, -1) (0, 0)
+      turn 16 cost 2; best: (0, -1)
+      turn 17 cost 3; best: (0, -1) (1, -1)
+      turn 18 cost 4; best: (0, 0)
+      turn 30 cost 7; best: (1, 0)
+      turn 31 cost 2; best: (2, 0) (2, 1)
+      turn 34 cost 1; best: (0, -1) (0, 0)
+      turn 35 cost 2; best: (0, -1)
+      turn 36 cost 3; best: (0, -1) (1, -1)
+      turn 37 cost 4; best: (0, 0)
+
+    """
+}
+
+test "going around and then back again is no lap" {
+  file = """
+    small calm sea, seed 58
+    Lap: (1, 1) (2, 2) (2, 3) (1, 4) (0, 3) (-1, 2) (-2, 1) (-3, 0) (-3, -1) (-3, -2) (-2, -3) (-1, -2) (-1, -2) (0, -1) (1, 0) (2, 1) (1, 0) (1, -1) (1, -2) (2, -1) (2, 0) (3, 1) (2, 2) (1, 2) (0, 3) (0, 3) (-1, 2) (-2, 1) (-3, 0) (-4, -1) (-3, -2) (-2, -1) (-1, 0) (0, 0)
+    Turns back: (0, 1) (-1, 1) (0, 0) (1, -1) (1, 0) (2, 1) (2, 2) (1, 3) (0, 3) (0, 3) (-1, 2) (-2, 1) (-3, 0) (-4, -1) (-3, -2) (-2, -1) (-1, 0) (0, 0)
+    Unwinds: (0, 1) (-1, 1) (-2, 1) (-2, 2) (-1, 1) (-1, 0) (-2, -1) (-1, 0) (0, 1) (1, 2) (2, 2) (2, 3) (3, 2) (4, 1) (3, 0) (2, -1) (1, -2) (0, -3) (-1, -2) (-2, -3) (-3, -2) (-2, -1) (-1, 0) (0, 0) (1, -1) (1, 0) (2, 1) (2, 2) (1, 3) (0, 3) (0, 3) (-1, 2) (-2, 1) (-3, 0) (-4, -1) (-3, -2) (-2, -1) (-1, 0) (0, 0)
+
+    """
+
+  expect marked(file) == """
+    small calm sea, seed 58: 13 turns
+    Lap: docked in 34 turns, with an extra lap
+      turn 9 cost 1; best: (-4, -1)
+      turn 11 cost 7; best: (-2, -1)
+      turn 13 cost 3; best: (0, -1)
+      turn 15 cost 2; best: (0, 0)
+      turn 16 cost 4; best: (0, -1) (0, 0)
+      turn 18 cost 2; best: (0, 0)
+      turn 19 cost 2; best: (0, 0)
+    Turns back: docked in 18 turns, the long way
+      turn 1 cost 2; best: (1, 1)
+      turn 2 cost 2; best: (1, 0) (1, 1)
+      turn 3 cost 1; best: (-2, 1)
+    Unwinds: docked in 39 turns, the short way
+      turn 1 cost 2; best: (1, 1)
+      turn 2 cost 2; best: (1, 0) (1, 1)
+      turn 12 cost 4; best: (1, 2)
+      turn 13 cost 2; best: (2, 2)
+      turn 14 cost 4; best: (2, 1)
+      turn 17 cost 1; best: (1, -1) (1, 0)
+      turn 18 cost 4; best: (0, -1) (1, -1)
+      turn 20 cost 4; best: (-1, -1)
+      turn 21 cost 2; best: (-2, -2) (-1, -2)
+      turn 24 cost 1; best: (-2, 1)
+
+    """
+}
+
 test "a log that breaks a rule is told which, and how to take that turn again" {
   file = """
     small sea, seed 9
