@@ -30,6 +30,15 @@ pub spec fn side_of(lighthouse: Vector, track: [Vector]) -> Side {
   }
 }
 
+// How often a track crosses the beam clockwise, less how often it crosses it the other way.
+pub spec fn winding_of(lighthouse: Vector, track: [Vector]) -> Int {
+  if track.size < 2 { return 0 }
+  (from, to) = (track[track.size - 2], track[track.size - 1])
+  before = winding_of(lighthouse, track[..track.size - 1])
+  if not crosses_beam(lighthouse, from, to) { return before }
+  if from.x < to.x { before + 1 } else { before - 1 }
+}
+
 // Returns a track's side once it has made one more move.
 pub fn Side.after(self, lighthouse: Vector, from: Vector, to: Vector) -> Side {
   claim (result != self) == crosses_beam(lighthouse, from, to)

@@ -2,7 +2,7 @@
 import ./advice { Note, cost_of, is_true, needs_note }
 import ./class_file { BadFile, BadLine, Heading, Section }
 import ./grid { Vector, zero }
-import ./lighthouse { side_of }
+import ./lighthouse { side_of, winding_of }
 import ./maze { Maze }
 import ./pilot {
   Pilot, is_best_move, nothing_docks_sooner, only_a_docked_boat_is_done, there_is_a_best_move,
@@ -32,6 +32,12 @@ fn Marker.mark(self, speeds: [Vector]) -> Mark {
 
   claim result.is_long_way
     == (side_of(@maze.lighthouse, track) == side_of(@maze.lighthouse, @maze.long_way))
+
+  // A log is only given a way if it winds around the lighthouse as the key's course for it does.
+  spec winding = winding_of(@maze.lighthouse, track)
+  claim result.is_long_way == (winding == winding_of(@maze.lighthouse, @maze.long_way))
+  claim (not result.is_long_way) == (winding == winding_of(@maze.lighthouse, @maze.short_way))
+
   claim every note in result.notes { is_true(@pilot, track, note) }
   claim every turn in 1..track.size + 1 {
     if needs_note(@pilot, track, turn) {

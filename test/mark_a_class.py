@@ -2,17 +2,20 @@
 """Marks made-up classes from nothing but the printed sheets, and compares that with --mark.
 
 The program searches backward from the dock. This lists every move that can be made from the start,
-and counts the turns to go along those.
+and counts the turns to go along those. It counts laps by adding up angles, and not by a beam.
 """
+import cmath
 import os
 import random
 import resource
 import subprocess
 from collections import defaultdict
+from itertools import accumulate, pairwise
 
 from sail_the_sheets import STEERS, Sheet, add, subtract
 
 REST = (0, 0)
+PENS = ("solid", "dashed")
 
 
 class Teacher:
@@ -21,8 +24,9 @@ class Teacher:
     def __init__(self, size, seed, calm=False):
         self.heading = f"{size}{' calm' * calm} sea, seed {seed}"
         self.key = Sheet("--size", size, f"--seed={seed}", "--key", *["--calm"] * calm)
-        answer, self.long_side, _ = self.key.sail("solid")
-        self.turns = len(answer)
+        answer, short_way = ([turn["Speed"] for turn in self.key.sail(pen)[0]] for pen in PENS)
+        self.turns, self.long_angle = len(answer), self.angle(self.key.start, answer)
+        self.ways = {0: "the long way", self.laps(short_way): "the short way"}
         self.start, self.docked = (self.key.start, REST), (self.key.dock, REST)
 
         comes_from, unexplored = defaultdict(list), [self.start]
@@ -40,6 +44,15 @@ class Teacher:
                     self.to_go[before] = self.to_go[boat] + 1
                     queue.append(before)
 
+    def angle(self, at, speeds):
+        """Returns how far these moves go around the lighthouse, counterclockwise, in radians."""
+        bearings = [subtract(to, self.key.lighthouse) for to in accumulate(speeds, add, initial=at)]
+        return sum(cmath.phase(complex(*b) / complex(*a)) for a, b in pairwise(bearings))
+
+    def laps(self, speeds):
+        """Returns how many more laps a course makes than the answer."""
+        return round((self.angle(self.key.start, speeds) - self.long_angle) / cmath.tau)
+
     def drift(self, boat):
         return add(boat[1], self.key.currents.get(boat[0], REST))
 
@@ -55,7 +68,7 @@ class Teacher:
         return f"  {finding}; best: {' '.join(map(str, speeds))}\n"
 
     def mark(self, speeds):
-        boat, side, turn, notes, lost, verdict = self.start, False, 1, "", 0, None
+        boat, turn, notes, lost, verdict = self.start, 1, "", 0, None
         for speed in speeds:
             if boat == self.docked:
                 break
@@ -75,12 +88,12 @@ class Teacher:
                     lost += cost
             elif boat in self.to_go:
                 notes += self.note(f"turn {turn} left no way to dock", boat)
-            boat, side, turn = after, side ^ self.key.crosses_ray(at, after[0]), turn + 1
+            boat, turn = after, turn + 1
 
         if boat == self.docked:
             assert lost == turn - 1 - self.turns
-            way = "long" if side == self.long_side else "short"
-            return f"docked in {turn - 1} turns, the {way} way\n{notes}"
+            way = self.ways.get(self.laps(speeds[: turn - 1]), "with an extra lap")
+            return f"docked in {turn - 1} turns, {way}\n{notes}"
         if boat in self.to_go:
             notes += self.note(f"{self.to_go[boat]} to go from turn {turn}", boat)
         return f"{verdict or f'unfinished at {boat[0]}'}\n{notes}"
@@ -98,6 +111,21 @@ class Teacher:
                 boat = rng.choice([to for to in self.moves(boat) if to in self.to_go])
             else:
                 boat = rng.choice(self.best_moves(boat))
+            speeds.append(boat[1])
+        return speeds
+
+    def invent_laps(self, rng):
+        """A student circles the lighthouse for a while, perhaps circles back, and then docks."""
+        boat, speeds, direction = self.start, [], rng.choice([-1, 1])
+        for _ in range(rng.choice([1, 2])):
+            for _ in range(rng.randrange(150)):
+                moves = [to for to in self.moves(boat) if self.to_go.get(to)]
+                some = rng.choices(moves, k=4)
+                boat = max(some, key=lambda to: direction * self.angle(boat[0], [to[1]]))
+                speeds.append(boat[1])
+            direction = -direction
+        while boat != self.docked:
+            boat = rng.choice(self.best_moves(boat))
             speeds.append(boat[1])
         return speeds
 
@@ -129,6 +157,11 @@ teachers = [Teacher(*maze, calm=True) for maze in calm_mazes] + [Teacher(*maze) 
 printed, _ = check([t.section([t.invent_log(rng) for _ in range(200)]) for t in teachers * 2])
 for words in ["long way", "short way", "in current", "land", "unfinished", "cost 3", "no way"]:
     assert words in printed, f"no log was told {words!r}"
+
+circling = [(t, [t.invent_laps(rng) for _ in range(40)]) for t in teachers]
+check([t.section(logs) for t, logs in circling])
+laps = {t.laps(log) for t, logs in circling for log in logs}
+assert laps >= set(range(-3, 4)), f"the logs only made {laps} laps"
 
 # 300 logs take little longer than one, even if each has its own copy of the heading.
 large = teachers[-1]
