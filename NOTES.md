@@ -21,6 +21,7 @@
 10. Every seed keeps its maze and its sheets.
 11. A calm sheet has the same land, lighthouse, boat and dock as the ordinary sheet of its size and
     seed, and no current.
+12. A log is called the long way or the short way only if it went that way, with no extra lap.
 
 ## Other rules
 - "At rest" means that the last move is (0, 0), made on the dock, and that move counts as a turn.
@@ -75,7 +76,7 @@
 - Headings and logs are printed in the file's order. An empty file prints nothing.
 - A log is sailed until it's at rest on the dock, breaks a rule or runs out. Later speeds aren't
   sailed, but they still have to be written as speeds. Steering is checked before land.
-- A log's side of the lighthouse is told as the key's is, so a whole lap around it changes the side.
+- Only laps of the lighthouse count as extra laps. Going around another island doesn't.
 - A turn's cost is one, plus the turns to go after it, minus those before.
 - No note follows the turn that left no way to dock, though the log is sailed on for its verdict.
 - The turns to go of a log that broke a rule are from that turn, taken again.

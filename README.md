@@ -73,6 +73,10 @@ have any number of headings. Under one like `small calm sea, seed 58`, logs are 
     Di: unfinished at (19, 17)
       12 to go from turn 1; best: (-1, -1)
 
+A docked log is `the long way` if it winds around the lighthouse just as the key's red course does,
+and `the short way` if it winds as the dashed one does. Any other is `with an extra lap`, however
+many it made, in either direction. Going part or all of the way around and back again is no lap.
+
 A boat's turns to go are the fewest in which it could still dock, by either side. A turn's best
 speeds are all the legal ones that lower that by one, and its cost is the turns that it lost.
 

@@ -2,7 +2,7 @@
 //
 // Picture a beam that shines due north from it. Two tracks between the same points pass the
 // lighthouse on the same side if both cross the beam an even number of times, or both an odd
-// number.
+// number. That's enough for a search, but it takes a track's winding to tell if it made a lap.
 import ./grid { Vector }
 
 pub type Side = even | odd
@@ -39,24 +39,40 @@ pub spec fn winding_of(lighthouse: Vector, track: [Vector]) -> Int {
   if from.x < to.x { before + 1 } else { before - 1 }
 }
 
+// Tracks that wind alike are on the same side. But so are two that differ by two laps.
+pub proof fn winding_gives_the_side(lighthouse: Vector, track: [Vector]) {
+  decreases track.size
+  claim (side_of(lighthouse, track) is :even) == (winding_of(lighthouse, track) % 2 == 0)
+
+  if track.size >= 2 { winding_gives_the_side(lighthouse, track[..track.size - 1]) }
+}
+
+fn is_crossing(lighthouse: Vector, from: Vector, to: Vector) -> Bool {
+  claim result == crosses_beam(lighthouse, from, to)
+
+  if (from.x <= lighthouse.x) == (to.x <= lighthouse.x) { return false }
+  move = to.minus(from)
+  leftward = move.cross(lighthouse.minus(from))
+  if move.x > 0 { leftward < 0 } else { leftward > 0 }
+}
+
 // Returns a track's side once it has made one more move.
 pub fn Side.after(self, lighthouse: Vector, from: Vector, to: Vector) -> Side {
   claim (result != self) == crosses_beam(lighthouse, from, to)
 
-  if (from.x <= lighthouse.x) == (to.x <= lighthouse.x) { return self }
-  move = to.minus(from)
-  leftward = move.cross(lighthouse.minus(from))
-  is_north = if move.x > 0 { leftward < 0 } else { leftward > 0 }
-  if is_north { @other() } else { self }
+  if is_crossing(lighthouse, from, to) { @other() } else { self }
 }
 
-pub fn side_taken(lighthouse: Vector, track: [Vector]) -> Side {
-  claim result == side_of(lighthouse, track)
+pub fn count_winding(lighthouse: Vector, track: [Vector]) -> Int {
+  claim result == winding_of(lighthouse, track)
 
-  var side = Side.even
-  for turn in 1..track.size { side = side.after(lighthouse, track[turn - 1], track[turn]) }
+  var winding = 0
+  for turn in 1..track.size {
+    (from, to) = (track[turn - 1], track[turn])
+    if is_crossing(lighthouse, from, to) { winding += (to.x - from.x).sign() }
+  }
 
-  side
+  winding
 }
 
 test "only a move that passes north of the lighthouse changes sides" {
@@ -71,4 +87,13 @@ test "a move that stops due north of the lighthouse is counted once" {
   light = Vector(5, 5)
   halfway = Side.even.after(light, Vector(3, 7), Vector(5, 7))
   expect halfway.after(light, Vector(5, 7), Vector(7, 7)) == :odd
+}
+
+test "each lap winds by one, and going back unwinds it" {
+  light = Vector(5, 5)
+  lap: List<Vector> = [Vector(3, 7), Vector(5, 7), Vector(8, 6), Vector(5, 2), Vector(3, 7)]
+  expect count_winding(light, lap) == 1 and count_winding(light, lap + lap) == 2
+  expect count_winding(light, lap.reversed()) == -1
+  part = lap[..each(0..6)]
+  expect count_winding(light, part + part.reversed()) == 0
 }

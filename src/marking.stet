@@ -3,7 +3,7 @@ import ./advice { Note, cost_of, is_true, needs_note }
 import ./class_file { BadFile, BadLine, Heading, Section }
 import ./grid { Vector, zero }
 import ./lighthouse { side_of, winding_of }
-import ./maze { Maze }
+import ./maze { Maze, Way }
 import ./pilot {
   Pilot, is_best_move, nothing_docks_sooner, only_a_docked_boat_is_done, there_is_a_best_move,
   to_go_after,
@@ -15,7 +15,7 @@ import ./voyage { Voyage, follows }
 type Marker { maze: Maze, pilot: Pilot }
   claim identical(@pilot.chart, @maze.chart) and @pilot.dock == @maze.dock
 
-data Mark { voyage: Voyage, is_long_way: Bool, notes: List<Note> }
+data Mark { voyage: Voyage, way: Way, notes: List<Note> }
 
 fn Marker.new(maze: Maze) -> Marker {
   claim identical(result.maze, maze)
@@ -30,13 +30,19 @@ fn Marker.mark(self, speeds: [Vector]) -> Mark {
     is_course(@maze.chart, @maze.start, @maze.dock, course) and follows(course, speeds)
   }
 
-  claim result.is_long_way
-    == (side_of(@maze.lighthouse, track) == side_of(@maze.lighthouse, @maze.long_way))
-
   // A log is only given a way if it winds around the lighthouse as the key's course for it does.
   spec winding = winding_of(@maze.lighthouse, track)
-  claim result.is_long_way == (winding == winding_of(@maze.lighthouse, @maze.long_way))
-  claim (not result.is_long_way) == (winding == winding_of(@maze.lighthouse, @maze.short_way))
+  claim (result.way is :long) == (winding == winding_of(@maze.lighthouse, @maze.long_way))
+  claim (result.way is :short) == (winding == winding_of(@maze.lighthouse, @maze.short_way))
+
+  // So no mark contradicts the key: the long way is its side, and nobody beats its short way.
+  claim if result.way is :long {
+    side_of(@maze.lighthouse, track) == side_of(@maze.lighthouse, @maze.long_way)
+  }
+
+  claim if result.way is :short and result.voyage.ending is :docked {
+    track.size >= @maze.short_way.size
+  }
 
   claim every note in result.notes { is_true(@pilot, track, note) }
   claim every turn in 1..track.size + 1 {
@@ -55,7 +61,7 @@ fn Marker.mark(self, speeds: [Vector]) -> Mark {
   proof only_a_docked_boat_is_done(@pilot, @maze.dock, @maze.dock)
   Mark {
     voyage: sailed,
-    is_long_way: @maze.is_on_long_side(sailed.track),
+    way: @maze.way_of(sailed.track),
     notes: advice.notes(@pilot, sailed.track),
   }
 }
@@ -130,7 +136,7 @@ fn verdict(mark: Mark) -> Text {
   track = mark.voyage.track
   turns = track.size - 1
   match mark.voyage.ending {
-    :docked => "docked in {turns} turns, the {if mark.is_long_way { "long" } else { "short" }} way"
+    :docked => "docked in {turns} turns, {way_text(mark.way)}"
     :oversteered(turn) => {
       current = if turn.push == zero { "" } else { " in current {pair(turn.push)}" }
       "turn {turns + 1} steers by {pair(turn.steer)}{current}"
@@ -138,6 +144,12 @@ fn verdict(mark: Mark) -> Text {
     :aground(turn) => "turn {turns + 1} touches land between {pair(turn.from)} and {pair(turn.to)}"
     :unfinished => "unfinished at {pair(track[turns])}"
   }
+}
+
+table way_text(way: Way) -> Str {
+  :long      => "the long way"
+  :short     => "the short way"
+  :extra_lap => "with an extra lap"
 }
 
 fn note_text(note: Note) -> Text {

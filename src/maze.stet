@@ -8,7 +8,7 @@ import ./distance {
 }
 import ./grid { Vector, zero }
 import ./islands { Archipelago, is_inland }
-import ./lighthouse { Side, side_of, side_taken }
+import ./lighthouse { Side, count_winding, side_of, winding_gives_the_side, winding_of }
 import ./sailing { is_course }
 import ./search { Survey }
 
@@ -108,11 +108,27 @@ pub fn Maze.short_way_turns(self) -> Int {
   @short_way.size - 1
 }
 
-// Whether a course passes the lighthouse on the answer's side.
-pub fn Maze.is_on_long_side(self, course: [Vector]) -> Bool {
-  claim result == (side_of(@lighthouse, course) == side_of(@lighthouse, @long_way))
+pub type Way = long | short | extra_lap
 
-  side_taken(@lighthouse, course) == @long_side
+// Says which of the key's courses a track winds around the lighthouse like, if either.
+pub fn Maze.way_of(self, track: [Vector]) -> Way {
+  spec winding = winding_of(@lighthouse, track)
+  claim (result is :long) == (winding == winding_of(@lighthouse, @long_way))
+  claim (result is :short) == (winding == winding_of(@lighthouse, @short_way))
+  claim if result is :long {
+    side_of(@lighthouse, track) == side_of(@lighthouse, @long_way)
+  }
+
+  claim if result is :short {
+    side_of(@lighthouse, track) != side_of(@lighthouse, @long_way)
+  }
+
+  proof winding_gives_the_side(@lighthouse, track)
+  proof winding_gives_the_side(@lighthouse, @long_way)
+  proof winding_gives_the_side(@lighthouse, @short_way)
+  counted = count_winding(@lighthouse, track)
+  if counted == count_winding(@lighthouse, @long_way) { return :long }
+  if counted == count_winding(@lighthouse, @short_way) { :short } else { :extra_lap }
 }
 
 // Some line on the short way's side is so short that every line on the answer's is 15% longer.

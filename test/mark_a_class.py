@@ -120,6 +120,8 @@ class Teacher:
         for _ in range(rng.choice([1, 2])):
             for _ in range(rng.randrange(150)):
                 moves = [to for to in self.moves(boat) if self.to_go.get(to)]
+                if not moves:
+                    break  # The boat can only stop on the dock.
                 some = rng.choices(moves, k=4)
                 boat = max(some, key=lambda to: direction * self.angle(boat[0], [to[1]]))
                 speeds.append(boat[1])
