@@ -52,6 +52,11 @@ both_sheets() { "$PROGRAM" "$@"; "$PROGRAM" "$@" --key; }
 [ "$(both_sheets --size large --seed 0 | cksum)" = "1199474487 196533" ]
 [ "$(both_sheets --size small --seed 58 --calm | cksum)" = "2441867558 93568" ]
 
+# The blank log has exactly as many turns as the short way, where that takes more than 30.
+log_turns() { "$PROGRAM" "$@" | grep -c 'class="heading".*>[0-9][0-9]*<'; }
+[ "$(log_turns --size large --seed 600371)" = 32 ]
+[ "$(log_turns --size large --seed 600371 --calm)" = 31 ]
+
 # A sheet that can't be printed is a failure.
 if [ -w /dev/full ]; then
   code=0
