@@ -26,15 +26,24 @@ pub fn puzzle(maze: Maze, name: Str) -> Text {
     "A Maze With Momentum",
     name,
     goal,
-    "{fitted_chart(maze, "")}{paragraph(rules(is_calm))}{examples(is_calm)}{blank_log(maze.turns())}",
+    "{fitted_chart(maze, "")}{paragraph(rules(is_calm))}{examples(is_calm)}{blank_log(blank_log_turns(maze))}",
   )
 }
 
 const blank_turns = 2 * turns_per_band
 
+fn blank_log_turns(maze: Maze) -> Int {
+  // The best course on either side fits.
+  claim result >= maze.long_way.size - 1 and result >= maze.short_way.size - 1
+
+  room_for_answer(maze.turns())
+}
+
 // A calm maze may take more turns than its size's range, and still needs a couple to spare.
+fn room_for_answer(turns: Int) -> Int { max(blank_turns, turns + 2) }
+
 fn blank_log(turns: Int) -> Html {
-  log_table(["Speed", "Position"], List.filled(max(blank_turns, turns + 2), []), 928, 26)
+  log_table(["Speed", "Position"], List.filled(turns, []), 928, 26)
 }
 
 fn rules(is_calm: Bool) -> List<Text> {

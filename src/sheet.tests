@@ -9,7 +9,7 @@ test "the blank log has room for any ordinary answer" {
 
 test "a log for more turns than usual has two to spare, and still only two bands" {
   (turns, columns) = each((28, 30), (29, 31), (32, 34))
-  drawn = blank_log(turns).into_text()
+  drawn = blank_log(room_for_answer(turns)).into_text()
   expect drawn.contains(">{columns}<") and not drawn.contains(">{columns + 1}<")
   expect drawn.count(">Turn<") == 2
   for rect in drawn.split_text("<rect x=\"").list()[1..] {

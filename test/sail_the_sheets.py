@@ -417,7 +417,7 @@ def check(size, seed, calm=False):
     rows = ["Steering", "Speed", "Position"] + ([] if calm else ["Current"])
     assert key.printed_log() == [{row: turn[row] for row in rows} for turn in long_log]
     blank_log = puzzle.printed_log()
-    assert len(blank_log) > long_turns
+    assert len(blank_log) == max(30, long_turns + 2, short_turns), len(blank_log)
     assert all(column == {"Speed": None, "Position": None} for column in blank_log)
     assert puzzle.fewest_turns() == {long_side: long_turns, short_side: short_turns}
     assert long_turns < short_turns
@@ -451,5 +451,6 @@ if __name__ == "__main__":
         # On the keys for 9 and 34, the two courses leave little room for the turns' numbers.
         cases = [("small", seed) for seed in (-(2**63), -1, 0, 1, 2, 9, 34, 2**63 - 1)]
         cases += [("medium", seed) for seed in range(4)] + [("large", seed) for seed in range(2)]
+        cases += [("large", 600371)]  # Its short way takes 32 turns.
     for case in cases:
         check(*case)
