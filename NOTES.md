@@ -22,6 +22,7 @@
 11. A calm sheet has the same land, lighthouse, boat and dock as the ordinary sheet of its size and
     seed, and no current.
 12. A log is called the long way or the short way only if it went that way, with no extra lap.
+13. The best course on either side fits in the puzzle's blank log.
 
 ## Other rules
 - "At rest" means that the last move is (0, 0), made on the dock, and that move counts as a turn.
@@ -39,6 +40,8 @@
 - The start and the dock are beside a shore, and not on or next to a current.
 - If several courses tie for the fewest turns, the key shows one of them.
 - Where the key's two courses make the same move, as in the last turn at rest, only the red one shows.
+- The blank log has 30 turns, or two more than the answer, or exactly the short way's, whichever is
+  most. It widens to stay on the one page.
 - A seed is any 64-bit whole number. A fresh one is below a million.
 - `--save` makes its folder if need be, and writes SIZE-SEED.svg and SIZE-SEED-key.svg there,
   replacing any files with those names. It can't be combined with `--key`.
@@ -53,8 +56,7 @@
   a turn or more. The ordinary margins, of two turns and a course that's 15% longer, aren't needed.
 - `--calm` with any other seed prints and saves nothing, says why, and exits with 1. A fresh seed is
   drawn again until it has a calm maze.
-- A calm maze's turns may be outside its size's range. Both logs widen to hold them, and the blank
-  one has at least two turns to spare.
+- A calm maze's turns may be outside its size's range. The key's log widens to hold them.
 - A calm sheet neither shows nor mentions currents. Its rules are numbered 1 to 5.
 - The short way's course may swing so wide that it's no shorter than the answer (medium, seed 147).
   Unless it's more than a tenth of a square shorter, the key doesn't say "only" before its length,

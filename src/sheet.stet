@@ -36,7 +36,7 @@ fn blank_log_turns(maze: Maze) -> Int {
   // The best course on either side fits.
   claim result >= maze.long_way.size - 1 and result >= maze.short_way.size - 1
 
-  room_for_answer(maze.turns())
+  max(room_for_answer(maze.turns()), maze.short_way_turns())
 }
 
 // A calm maze may take more turns than its size's range, and still needs a couple to spare.
