@@ -185,6 +185,14 @@ test "--calm --save leaves the seed's ordinary sheets alone" with scenarios {
   })
 }
 
+test "a seed whose dashed course swings wide isn't refused" with scenarios {
+  with_tool(() => {
+    expect run_command("--calm --size small --seed 105929 --save lesson") == CommandResult {
+      stdout: "lesson/small-calm-105929.svg\nlesson/small-calm-105929-key.svg\n",
+    }
+  })
+}
+
 test "a calm sea is medium by default" with scenarios {
   set_time_limit(120s)
   with_tool(() => {
