@@ -1,10 +1,7 @@
 # Notes
 
 ## Open questions about the spec
-- **What should `--calm` do when the longer way isn't quicker without the currents?** For about one
-  seed in six it ties (small, seed 25) or is slower (small, seed 9: 13 turns against 11). The land,
-  boat and dock can't move, so any calm sheet would break rule 6. Here such a seed has no calm maze,
-  and is refused. Offering them all would take an exception to rule 6, and new words for the key.
+None.
 
 ## Rules that must always hold
 1. No move touches land anywhere along its length, not even at a corner.
@@ -18,7 +15,7 @@
 9. The advice is true: following any best speeds docks in exactly the turns to go, nothing docks
    sooner, and no best speed is left out. So a docked log's costs add up to its turns beyond the
    printed minimum.
-10. Every seed keeps its maze and its sheets.
+10. Every seed keeps its maze, and its sheets change only where the owner asks.
 11. A calm sheet has the same land, lighthouse, boat and dock as the ordinary sheet of its size and
     seed, and no current.
 12. A log is called the long way or the short way only if it went that way, with no extra lap.
@@ -40,6 +37,7 @@
 - The start and the dock are beside a shore, and not on or next to a current.
 - If several courses tie for the fewest turns, the key shows one of them.
 - Where the key's two courses make the same move, as in the last turn at rest, only the red one shows.
+  A red arrow may cover a different dashed move too.
 - The blank log has 30 turns, or two more than the answer, or exactly the short way's, whichever is
   most. It widens to stay on the one page.
 - A seed is any 64-bit whole number. A fresh one is below a million.

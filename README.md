@@ -98,10 +98,11 @@ reading the options and the class's file, passing on the right maze, drawing the
 the marks. Nor is it proved that the program always finishes, or that it can't crash.
 
 The *answer* is the key's red course, and the *short way* is its dashed one. A course's *side* is
-whether it passes due north of the lighthouse an odd or an even number of times, so an extra lap
-changes it. A side's *channel* is its shortest line over water from the boat to the dock. That line
-runs between points of the grid, in legs of up to three squares each way. Lengths are added up with
-each move or leg rounded down to a thousandth of a square.
+whether it passes due north of the lighthouse an odd or an even number of times. Its *winding* is how
+often it passes there going east, less how often going west. A side's *channel* is its shortest line
+over water from the boat to the dock. That line runs between points of the grid, in legs of up to
+three squares each way. Lengths are added up with each move or leg rounded down to a thousandth of a
+square.
 
 For every maze, calm or not:
 - No move of either course touches land anywhere along its length, not even at a corner. No legal
@@ -112,7 +113,9 @@ For every maze, calm or not:
   and no legal course at any speed takes fewer.
 - Every course on the other side from the answer takes more turns, and the short way is the quickest
   of them.
-- The answer's channel is at least 15% longer than the other side's.
+- The answer's channel is at least 15% longer than the other side's. The two lengths that are
+  measured for the key's extra note are those channels'.
+- The number of turns that's chosen for the blank log is enough for the best course on either side.
 - The shapes that the land is drawn from are exactly what a boat can hit, and the numbers for the
   key's table add up turn by turn.
 
@@ -135,7 +138,9 @@ For calm water:
 
 For every log that's marked, in calm water or not:
 - It's called docked exactly when its speeds follow the rules to rest on the dock, and it stops at
-  the first turn that does. It's called the long way exactly when it's on the answer's side.
+  the first turn that does.
+- A docked log is called the long way exactly when it has the answer's winding, and the short way
+  exactly when it has the short way's. None that's called the short way is quicker than the key's.
 - A turn that's blamed for its steering or for touching land did break that rule, and steering comes
   first. A log is only unfinished if all of its speeds were legal.
 - Following any best speeds docks in exactly the turns to go, and there's always one to follow until
@@ -152,29 +157,31 @@ its key.
 ## What's only tested
 
 - That the sheets show what was proved. test/sail_the_sheets.py works out where each mark is on the
-  page, and solves 14 mazes again by its own means. It checks the land, the shoreline, the currents,
+  page, and solves 15 mazes again by its own means. It checks the land, the shoreline, the currents,
   the grid and its numbers, each arrow and its head, the turns' numbers, the log, the figures in the
   text and the two examples, and that no turn's number hides an arrowhead. It doesn't render the
   page or know how wide a sentence is, so how the sheets look is left to the eye. The printed rules
   are only compared with their expected wording.
 - That calm sheets show what was proved, and don't mention currents. test/sail_in_calm_water.py rubs
-  the currents off nine ordinary keys and solves what's left. Then it expects a refusal, or the same
-  chart and all of the checks above.
-- That the logs widen for a calm maze of more than 28 turns. No such seed is known, so only the blank
-  log is tried, by itself.
+  the currents off ten ordinary keys and solves what's left. Then it expects a refusal, or the same
+  chart and all of the checks above. Two of those keys have the note on the channels.
+- That the blank log widens for a short way of more than 30 turns, on large seed 600371.
+- That the logs widen for a calm answer of more than 28 turns. No such seed is known, so only the
+  blank log is tried, by itself.
 - That a sheet fits one page of A4 or US Letter. If Chromium is installed, test/print.sh prints
-  both sheets on US Letter too.
+  both sheets on US Letter too, and a key that has the note on the channels.
 - That the answer's side is also the longer one for a string that's pulled tight around the land.
 - That the list of legs is complete, that a sea has no lakes, and that no current pushes straight
   onto land.
 - That a seed leads to a maze at all. The program grows new seas until one has a good course.
 - That a seed keeps its maze and its sheets as the program changes, for one seed of each size
   and one calm one.
-- Reading a class's file, giving each log its heading's maze, the order of the logs and of the best
-  speeds, and the wording of the marks. test/mark_a_class.py marks 2,800 made-up logs on five
-  ordinary mazes and two calm ones from the sheets alone, and compares every line. It also times 300
-  logs against one.
+- Reading a class's file, refusing a name that looks like a heading, giving each log its heading's
+  maze, the order of the logs and of the best speeds, and the wording of the marks.
+  test/mark_a_class.py marks 3,080 made-up logs on five ordinary mazes and two calm ones from the
+  sheets alone, and compares every line. Some circle the lighthouse, and it counts their laps by
+  angles. It also times 300 logs against one.
 - That the table above has the program's sizes and ranges.
-- The command line, and the rest of saving.
+- The command line, including that no option can be given twice, and the rest of saving.
 
 To run it all, use `stet prove --thorough` and `stet test --thorough --scripts`.
