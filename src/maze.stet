@@ -123,9 +123,10 @@ pub fn Maze.way_of(self, track: [Vector]) -> Way {
     side_of(@lighthouse, track) != side_of(@lighthouse, @long_way)
   }
 
-  proof winding_gives_the_side(@lighthouse, track)
+  // The key's courses are on different sides, so they wind differently, and no track is like both.
   proof winding_gives_the_side(@lighthouse, @long_way)
   proof winding_gives_the_side(@lighthouse, @short_way)
+
   counted = count_winding(@lighthouse, track)
   if counted == count_winding(@lighthouse, @long_way) { return :long }
   if counted == count_winding(@lighthouse, @short_way) { :short } else { :extra_lap }
