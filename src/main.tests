@@ -28,6 +28,18 @@ test "--save writes the puzzle and its key, in a folder that it makes" with scen
   })
 }
 
+test "a negative seed keeps its sign, on both sheets and in their files' names" with scenarios {
+  with_tool(() => {
+    expect run_command("--size small --seed=-7 --save class/week-1/")
+      == CommandResult { stdout: "class/week-1/small--7.svg\nclass/week-1/small--7-key.svg\n" }
+    for (file, title) in [("small--7", "Momentum"), ("small--7-key", "Momentum: Key")] {
+      expect read_file("class/week-1/{file}.svg") is some(svg)
+        and svg.contains("{title}: small sea, seed -7</title>")
+        and svg.contains(">small sea, seed -7</text>")
+    }
+  })
+}
+
 test "--save replaces the sheets that were there, and leaves other files alone" with scenarios {
   with_tool(() => {
     made = maze.make(3, :small)
@@ -46,6 +58,7 @@ test "a key that can't be saved is a failure, and isn't listed" with scenarios {
     failed = run_command("--size small --seed 3 --save out")
     expect failed.exit_code == 1 and failed.stdout == "out/small-3.svg\n"
     expect failed.stderr.contains("small-3-key.svg")
+    expect read_file("out/small-3.svg") == sheet.puzzle(maze.make(3, :small), "small sea, seed 3")
   })
 }
 
@@ -71,6 +84,14 @@ test "a wrong option makes no maze" with scenarios {
       )
     )
     expect refused.exit_code == 2 and refused.stdout == "" and refused.stderr != ""
+  })
+}
+
+test "--key with --save is refused, and saves nothing" with scenarios {
+  with_tool(() => {
+    refused = run_command("--size small --seed 3 --key --save out")
+    expect refused.exit_code == 2 and refused.stdout == "" and refused.stderr.contains("--key")
+    for name in ["small-3", "small-3-key"] { expect read_file("out/{name}.svg") is none }
   })
 }
 
@@ -246,9 +267,9 @@ test "--mark prints the marks, and exits with 0 however the students did" with s
   })
 }
 
-test "an empty file prints nothing" with scenarios {
+test "an empty or blank file prints nothing" with scenarios {
   with_tool(() => {
-    write_file("class.txt", "")
+    write_file("class.txt", each("", "\n \t\r\n"))
     expect run_command("--mark class.txt") == CommandResult {}
   })
 }
@@ -335,6 +356,15 @@ test "each calm heading that has no maze is named, and nothing is marked" with s
       exit_code: 1,
       stderr: "sea-maze: line 3: {why}\nsea-maze: line 5: {why}\nsea-maze: line 6: {why}\n",
     }
+  })
+}
+
+test "a calm heading that has no maze is named, even below a log that could be marked"
+    with scenarios {
+  with_tool(() => {
+    write_file("class.txt", "small sea, seed 9\nAnn: (-1, -1)\n\nsmall calm sea, seed 9\nBen:\n")
+    failed = run_command("--mark class.txt")
+    expect failed.exit_code == 1 and failed.stdout == "" and failed.stderr.contains("line 4")
   })
 }
 

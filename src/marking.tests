@@ -109,6 +109,39 @@ test "going around and then back again is no lap" {
     """
 }
 
+test "passing or circling another island doesn't change a log's way" {
+  file = """
+    small calm sea, seed 105929
+    Outside: (-1, 0) (-2, 0) (-2, 1) (-1, 2) (-1, 3) (0, 4) (1, 3) (2, 2) (3, 1) (3, 0) (2, 0) (1, 0) (0, 0)
+    Inside: (0, 1) (-1, 1) (0, 2) (1, 2) (0, 2) (-1, 2) (-1, 1) (0, 1) (1, 1) (1, 1) (2, 0) (2, 1) (1, 1) (0, 0)
+    Around the west island: (0, 1) (-1, 1) (0, 2) (1, 2) (0, 2) (-1, 2) (-2, 2) (-2, 1) (-1, 0) (-1, -1) (0, -2) (0, -3) (0, -3) (1, -2) (1, -1) (2, -1) (2, 0) (1, 0) (0, 1) (-1, 1) (0, 2) (1, 2) (0, 2) (-1, 2) (-1, 1) (0, 1) (1, 1) (1, 1) (2, 0) (2, 1) (1, 1) (0, 0)
+
+    """
+
+  expect marked(file) == """
+    small calm sea, seed 105929: 12 turns
+    Outside: docked in 13 turns, the short way
+      turn 1 cost 1; best: (1, 0) (1, 1)
+    Inside: docked in 14 turns, the short way
+      turn 1 cost 1; best: (1, 0) (1, 1)
+      turn 2 cost 1; best: (1, 0) (1, 1)
+    Around the west island: docked in 32 turns, the short way
+      turn 1 cost 1; best: (1, 0) (1, 1)
+      turn 2 cost 1; best: (1, 0) (1, 1)
+      turn 7 cost 1; best: (-1, 1) (-1, 2) (-1, 3)
+      turn 8 cost 2; best: (-1, 1) (-1, 2)
+      turn 10 cost 1; best: (0, 0) (0, 1)
+      turn 11 cost 4; best: (0, 0)
+      turn 12 cost 3; best: (0, -1)
+      turn 13 cost 2; best: (0, -2)
+      turn 16 cost 1; best: (0, 0)
+      turn 18 cost 1; best: (3, 0) (3, 1)
+      turn 19 cost 2; best: (2, 0) (2, 1)
+      turn 20 cost 1; best: (1, 0) (1, 1)
+
+    """
+}
+
 test "a log that breaks a rule is told which, and how to take that turn again" {
   file = """
     small sea, seed 9
