@@ -1,9 +1,9 @@
 import ./grid { zero }
-import ./sketch { sketch }
+import ./sketch { canal }
 
-// Follows a track along a canal whose one lane runs from (1, 1) to (11, 1). The dock is at (10, 1).
+// Follows a track along the canal, to a dock at (10, 1).
 fn canal_notes(xs: [Int]) -> List<Note> {
-  notes(Pilot(sketch(["............"; 2]), zero, Vector(10, 1)), xs.map(x => Vector(x, 1)))
+  notes(Pilot(canal(), zero, Vector(10, 1)), xs.map(x => Vector(x, 1)))
 }
 
 fn note(turn: Int, finding: Finding, best: [Int]) -> Note {

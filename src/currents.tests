@@ -1,5 +1,5 @@
 import ./islands
-import ./sketch { sketch }
+import ./sketch { canal, sketch }
 
 test "each push is one step, over water" {
   var rng = random.new(each(0..20))
@@ -12,7 +12,7 @@ test "each push is one step, over water" {
 }
 
 test "a current runs along a canal, and not across it" (seed: Int) {
-  var rng = random.new(seed), chart = sketch(["............"; 2])
+  var rng = random.new(seed), chart = canal()
   add(edit chart, 1, edit rng)
   expect chart.currents.size == 5 and chart.currents.all((_, push) => push.y == 0)
 }

@@ -1,5 +1,6 @@
 // These tests run the real main on a simulated machine.
 import server/scenarios { CommandResult, read_file, run_command, start_command, write_file }
+import ./samples { calm_maze }
 
 fn with_tool(scene: fn()) { scenarios.run(main, autostart: false, scene) }
 
@@ -179,13 +180,9 @@ test "a key that can't be saved is reported even if nobody reads the names" with
   })
 }
 
-fn calm_58() -> Maze {
-  maze.make(58, :small).in_calm_water() else panic("seed 58 has a calm maze")
-}
-
 test "--calm prints the puzzle or the key for calm water" with scenarios {
   with_tool(() => {
-    made = calm_58()
+    made = calm_maze(58)
     expect run_command("--calm --size small --seed 58")
       == CommandResult { stdout: sheet.puzzle(made, "small calm sea, seed 58") }
     expect run_command("--calm --size small --seed 58 --key")
@@ -195,7 +192,7 @@ test "--calm prints the puzzle or the key for calm water" with scenarios {
 
 test "--calm --save leaves the seed's ordinary sheets alone" with scenarios {
   with_tool(() => {
-    made = calm_58()
+    made = calm_maze(58)
     ordinary = ["lesson/small-58.svg", "lesson/small-58-key.svg"]
     for name in ordinary { write_file(name, "old") }
     expect run_command("--calm --size small --seed 58 --save lesson")
@@ -241,7 +238,7 @@ test "--calm refuses a seed whose long way wouldn't be quicker, and saves nothin
 test "a fresh seed is drawn again until it has a calm maze" {
   for seed in [9, 25, 58] { Random.below.answer_next(seed) }
   options = Options { seed: none, size: :small, calm: true, key: false, save: none, mark: none }
-  expect choose_maze(options) == (Heading { scale: :small, seed: 58, is_calm: true }, calm_58())
+  expect choose_maze(options) == (Heading { scale: :small, seed: 58, is_calm: true }, calm_maze(58))
 }
 
 test "the help shows --calm" with scenarios {

@@ -1,6 +1,7 @@
 import ./grid
-import ./sketch { sketch }
 import ./sailing
+import ./samples { calm_maze }
+import ./sketch { sketch }
 
 const readme: [u8] = embed "../README.md"
 
@@ -55,8 +56,7 @@ test "the long way's channel has to be 15% longer than the other one" {
 }
 
 test "calm water has the same land, lighthouse, boat and dock, and no current" {
-  maze = make(58, :small)
-  calm = maze.in_calm_water() else panic("seed 58 has a calm maze")
+  (maze, calm) = (make(58, :small), calm_maze(58))
   expect calm.is_calm() and not maze.is_calm()
   expect calm.chart == Chart { ..maze.chart, currents: Map() }
   expect (calm.lighthouse, calm.start, calm.dock) == (maze.lighthouse, maze.start, maze.dock)
@@ -65,7 +65,7 @@ test "calm water has the same land, lighthouse, boat and dock, and no current" {
 test "calm water has its own turns, and the long way need only save one" {
   // With their currents, these take 15, 15 and 14 turns. 17 is beyond the size's range.
   (seed, long, short) = each((58, 13, 17), (82, 17, 19), (0, 14, 15))
-  calm = make(seed, :small).in_calm_water() else panic("seed {seed} has a calm maze")
+  calm = calm_maze(seed)
   expect calm.turns() == long and calm.short_way_turns() == short
 }
 

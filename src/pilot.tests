@@ -1,8 +1,5 @@
 import ./grid { zero }
-import ./sketch { sketch }
-
-// A canal with one lane of water, from (1, 1) to (11, 1).
-fn canal() -> Chart { sketch(["............"; 2]) }
+import ./sketch { canal, sketch }
 
 fn lane(x: Int) -> Vector { Vector(x, 1) }
 

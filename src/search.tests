@@ -1,8 +1,5 @@
 import ./grid
-import ./sketch { sketch }
-
-// A canal with one lane of water, from (1, 1) to (11, 1).
-fn canal() -> Chart { sketch(["............"; 2]) }
+import ./sketch { canal, sketch }
 
 fn canal_course(chart: Chart, dock_x: Int) -> List<Int>? {
   course = try Survey(chart, grid.zero, Vector(1, 1)).quickest(Vector(dock_x, 1), :even)

@@ -1,3 +1,5 @@
+import ./samples { calm_maze }
+
 test "the puzzle gives the number of turns" {
   made = maze.make(3, :small)
   expect puzzle(made, "a name").contains("It can be done in {made.long_way.size - 1} turns")
@@ -68,10 +70,6 @@ test "the last turn's number isn't put where the short way comes in" {
   expect made.turns() == 12 and made.short_way.last_items(3)[0] == Vector(13, 1)
   drawn = key(made, "").replace("\"", "'")
   expect not drawn.contains("<text x='260.0' y='-16.5'>12<")
-}
-
-fn calm_maze(seed: Int, scale: maze.Scale = :small) -> Maze {
-  maze.make(seed, scale).in_calm_water() else panic("seed {seed} has a calm maze")
 }
 
 // Returns what a reader sees of a sheet's text, without its tags.

@@ -1,4 +1,4 @@
-// Lets a test draw a chart as text.
+// Lets a test draw a chart as text, and has the one chart that many tests share.
 import ./chart { Chart }
 import ./tile { Tile }
 
@@ -16,3 +16,6 @@ pub fn sketch(lines: [Str]) -> Chart {
   rows = lines.reversed().map(line => line.char_list().map(mark => tile_for(mark)))
   Chart { width: lines[0].size, height: lines.size, rows }
 }
+
+// A canal with one lane of water, from (1, 1) to (11, 1).
+pub fn canal() -> Chart { sketch(["............"; 2]) }

@@ -1,13 +1,10 @@
-import ./sketch { sketch }
+import ./sketch { canal }
 
-// A canal with one lane of water, from (1, 1) to (11, 1), and a current at (7, 1).
-fn canal() -> Chart {
-  Chart { ..sketch(["............"; 2]), currents: Map.of_pairs([(Vector(7, 1), Vector(1, 0))]) }
-}
-
-// Sails east and west, from (1, 1) to a dock at (4, 1).
+// Sails east and west, from (1, 1) to a dock at (4, 1). There's a current at (7, 1).
 fn sail_canal(speeds: [Int]) -> Voyage {
-  sail(canal(), Vector(1, 1), Vector(4, 1), speeds.map(x => Vector(x, 0)))
+  var chart = canal()
+  chart.currents[Vector(7, 1)] = Vector(1, 0)
+  sail(chart, Vector(1, 1), Vector(4, 1), speeds.map(x => Vector(x, 0)))
 }
 
 test "a log docks once it's at rest on the dock, and later speeds aren't sailed" {
