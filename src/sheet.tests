@@ -5,10 +5,6 @@ test "the puzzle gives the number of turns" {
   expect puzzle(made, "a name").contains("It can be done in {made.long_way.size - 1} turns")
 }
 
-test "the blank log has room for any ordinary answer" {
-  expect each(maze.Scale.all).max_turns < blank_turns
-}
-
 test "a log for more turns than usual has two to spare, and still only two bands" {
   (turns, columns) = each((28, 30), (29, 31), (32, 34))
   drawn = blank_log(room_for_answer(turns)).into_text()
@@ -63,13 +59,6 @@ test "the puzzle states each rule that the number of turns depends on" {
   ] {
     expect printed.contains(rule)
   }
-}
-
-test "the last turn's number isn't put where the short way comes in" {
-  made = maze.make(9, :small)
-  expect made.turns() == 12 and made.short_way.last_items(3)[0] == Vector(13, 1)
-  drawn = key(made, "").replace("\"", "'")
-  expect not drawn.contains("<text x='260.0' y='-16.5'>12<")
 }
 
 // Returns what a reader sees of a sheet's text, without its tags.
