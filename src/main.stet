@@ -2,9 +2,10 @@ import cli
 import io
 import system
 import ./class_file { BadFile, Heading, Problem }
+import ./key_sheet
 import ./marking
 import ./maze { Maze, Scale, is_same_sea }
-import ./sheet
+import ./puzzle_sheet
 
 // Makes a sea maze for a boat that keeps its speed, and prints it as SVG.
 data Options {
@@ -47,7 +48,7 @@ fn make_sheets(options: Options) {
   if options.save is some(folder) {
     save_both(made, name, folder, file_stem(heading))
   } else {
-    svg = if options.key { sheet.key(made, name) } else { sheet.puzzle(made, name) }
+    svg = if options.key { key_sheet.svg(made, name) } else { puzzle_sheet.svg(made, name) }
     io.with_stdout(add => add(svg))
   }
 }
@@ -78,8 +79,8 @@ fn file_stem(heading: Heading) -> Text {
 fn save_both(made: Maze, name: Str, folder: cli.File, stem: Str) {
   (puzzle, key) = ("{stem}.svg", "{stem}-key.svg")
   io.make_folders(folder.path())
-  io.save("{folder.path()}/{puzzle}", sheet.puzzle(made, name))
-  io.save("{folder.path()}/{key}", sheet.key(made, name)) catch e {
+  io.save("{folder.path()}/{puzzle}", puzzle_sheet.svg(made, name))
+  io.save("{folder.path()}/{key}", key_sheet.svg(made, name)) catch e {
     // The puzzle stays, so it's listed. If that fails too, the missing key is what to report.
     io.write_stdout(listing(folder, puzzle)) catch _ {}
     fail e

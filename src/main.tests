@@ -8,14 +8,14 @@ test "it prints the maze for a seed" with scenarios {
   with_tool(() => {
     printed = run_command("--size small --seed 3")
     expect printed.exit_code == 0 and printed.stderr == ""
-    expect printed.stdout == sheet.puzzle(maze.make(3, :small), "small sea, seed 3")
+    expect printed.stdout == puzzle_sheet.svg(maze.make(3, :small), "small sea, seed 3")
   })
 }
 
 test "--key prints the same maze's key" with scenarios {
   with_tool(() => {
     expect run_command("--size small --seed 3 --key")
-      == CommandResult { stdout: sheet.key(maze.make(3, :small), "small sea, seed 3") }
+      == CommandResult { stdout: key_sheet.svg(maze.make(3, :small), "small sea, seed 3") }
   })
 }
 
@@ -24,8 +24,8 @@ test "--save writes the puzzle and its key, in a folder that it makes" with scen
     made = maze.make(3, :small)
     expect run_command("--size small --seed 3 --save out")
       == CommandResult { stdout: "out/small-3.svg\nout/small-3-key.svg\n" }
-    expect read_file("out/small-3.svg") == sheet.puzzle(made, "small sea, seed 3")
-    expect read_file("out/small-3-key.svg") == sheet.key(made, "small sea, seed 3")
+    expect read_file("out/small-3.svg") == puzzle_sheet.svg(made, "small sea, seed 3")
+    expect read_file("out/small-3-key.svg") == key_sheet.svg(made, "small sea, seed 3")
   })
 }
 
@@ -47,8 +47,8 @@ test "--save replaces the sheets that were there, and leaves other files alone" 
     for name in ["small-3", "small-3-key", "small-4"] { write_file("out/{name}.svg", "old") }
     expect run_command("--size small --seed 3 --save out/")
       == CommandResult { stdout: "out/small-3.svg\nout/small-3-key.svg\n" }
-    expect read_file("out/small-3.svg") == sheet.puzzle(made, "small sea, seed 3")
-    expect read_file("out/small-3-key.svg") == sheet.key(made, "small sea, seed 3")
+    expect read_file("out/small-3.svg") == puzzle_sheet.svg(made, "small sea, seed 3")
+    expect read_file("out/small-3-key.svg") == key_sheet.svg(made, "small sea, seed 3")
     expect read_file("out/small-4.svg") == "old"
   })
 }
@@ -59,7 +59,8 @@ test "a key that can't be saved is a failure, and isn't listed" with scenarios {
     failed = run_command("--size small --seed 3 --save out")
     expect failed.exit_code == 1 and failed.stdout == "out/small-3.svg\n"
     expect failed.stderr.contains("small-3-key.svg")
-    expect read_file("out/small-3.svg") == sheet.puzzle(maze.make(3, :small), "small sea, seed 3")
+    expect read_file("out/small-3.svg")
+      == puzzle_sheet.svg(maze.make(3, :small), "small sea, seed 3")
   })
 }
 
@@ -184,9 +185,9 @@ test "--calm prints the puzzle or the key for calm water" with scenarios {
   with_tool(() => {
     made = calm_maze(58)
     expect run_command("--calm --size small --seed 58")
-      == CommandResult { stdout: sheet.puzzle(made, "small calm sea, seed 58") }
+      == CommandResult { stdout: puzzle_sheet.svg(made, "small calm sea, seed 58") }
     expect run_command("--calm --size small --seed 58 --key")
-      == CommandResult { stdout: sheet.key(made, "small calm sea, seed 58") }
+      == CommandResult { stdout: key_sheet.svg(made, "small calm sea, seed 58") }
   })
 }
 
@@ -197,8 +198,10 @@ test "--calm --save leaves the seed's ordinary sheets alone" with scenarios {
     for name in ordinary { write_file(name, "old") }
     expect run_command("--calm --size small --seed 58 --save lesson")
       == CommandResult { stdout: "lesson/small-calm-58.svg\nlesson/small-calm-58-key.svg\n" }
-    expect read_file("lesson/small-calm-58.svg") == sheet.puzzle(made, "small calm sea, seed 58")
-    expect read_file("lesson/small-calm-58-key.svg") == sheet.key(made, "small calm sea, seed 58")
+    expect read_file("lesson/small-calm-58.svg")
+      == puzzle_sheet.svg(made, "small calm sea, seed 58")
+    expect read_file("lesson/small-calm-58-key.svg")
+      == key_sheet.svg(made, "small calm sea, seed 58")
     for name in ordinary { expect read_file(name) == "old" }
   })
 }

@@ -1,0 +1,62 @@
+// Lays out the teacher's sheet: the chart with both courses, notes on them, and the answer's log.
+import markup
+import ./distance { per_square, track_length }
+import ./grid { Vector, zero }
+import ./labels
+import ./log_table { log_table }
+import ./maze { Channels, Maze }
+import ./picture
+import ./sailing
+import ./sheet { fitted_chart, line_height, page, paragraph, text_top }
+
+// Returns the answer key as an SVG file.
+pub fn svg(maze: Maze, name: Str) -> Text {
+  lead = "The long way around takes {maze.turns()} turns. The short way takes {maze.short_way_turns()} at best."
+  courses: Html = "{picture.course(maze.short_way, :dashed)}{picture.course(maze.long_way, :solid)}"
+  notes = key_notes(maze)
+  log = answer_log(maze, text_top + line_height * notes.size + 8)
+  drawn = fitted_chart(maze, "{courses}{labels.turn_numbers(maze.long_way, maze.short_way)}")
+  page("A Maze With Momentum: Key", name, lead, "{drawn}{paragraph(notes)}{log}")
+}
+
+fn key_notes(maze: Maze) -> List<Text> {
+  (red, dashed) = (track_length(maze.long_way), track_length(maze.short_way))
+
+  // In calm water, the short way's course may swing so wide that it's no shorter than the answer.
+  swings_wide = not is_plainly_shorter(dashed, red)
+  only = if swings_wide { "" } else { "only " }
+  var notes: List<Text> = [
+    "Solid red arrows: the quickest course, {squares(red)} squares long. Other courses may tie with it, but none is quicker.",
+    "Dashed arrows: the quickest course on the other side of the lighthouse, {only}{squares(dashed)} squares long.",
+  ]
+
+  if swings_wide { notes.push(channels_note(maze.channels())) }
+  plus_current = if maze.is_calm() { "" } else { "plus the current, " }
+  notes + [
+    "A ring is a turn at rest. In the table, each speed is the one before it, {plus_current}plus the steering.",
+    "The boat starts at {pair(maze.start)} with speed (0, 0), and each position is the one before it plus the speed.",
+  ]
+}
+
+fn channels_note(channels: Channels) -> Text {
+  "The shortest line over water is {squares(channels.short)} squares on the dashed side and {squares(channels.long)} on the red. The dashed course swings wide of it."
+}
+
+fn answer_log(maze: Maze, top: Int) -> Html {
+  headings: [Str] = ["Current", "Steering", "Speed", "Position"]
+  first_row = if maze.is_calm() { 1 } else { 0 }
+  columns = sailing.log(maze.chart, maze.long_way).map(turn => copy log_column(turn)[first_row..])
+  log_table(headings[first_row..], columns, top, 24)
+}
+
+fn log_column(turn: sailing.Turn) -> List<Text> {
+  push = if turn.push == zero { "" } else { pair(turn.push) }
+  [push, pair(turn.steer), pair(turn.move), pair(turn.to)]
+}
+
+fn pair(vector: Vector) -> Text { "({vector.x}, {vector.y})".replace("-", "−") }
+
+fn squares(length: Int) -> Text { (F64(length) / F64(per_square)).to_fixed(1) }
+
+// Whether a length is less than another by enough to show when they're printed.
+fn is_plainly_shorter(length: Int, other: Int) -> Bool { other - length > per_square / 10 }
