@@ -42,16 +42,32 @@ fn channels_note(channels: Channels) -> Text {
   "The shortest line over water is {squares(channels.short)} squares on the dashed side and {squares(channels.long)} on the red. The dashed course swings wide of it."
 }
 
-fn answer_log(maze: Maze, top: Int) -> Html {
-  headings: [Str] = ["Current", "Steering", "Speed", "Position"]
-  first_row = if maze.is_calm() { 1 } else { 0 }
-  columns = sailing.log(maze.chart, maze.long_way).map(turn => copy log_column(turn)[first_row..])
-  log_table(headings[first_row..], columns, top, 24)
+table Row  | heading: Str {
+  current  | "Current"
+  steering | "Steering"
+  speed    | "Speed"
+  position | "Position"
 }
 
-fn log_column(turn: sailing.Turn) -> List<Text> {
-  push = if turn.push == zero { "" } else { pair(turn.push) }
-  [push, pair(turn.steer), pair(turn.move), pair(turn.to)]
+fn Row.entry(self, turn: sailing.Turn) -> Text {
+  match self {
+    :current => if turn.push == zero { "" } else { pair(turn.push) }
+    :steering => pair(turn.steer)
+    :speed => pair(turn.move)
+    :position => pair(turn.to)
+  }
+}
+
+fn log_rows(is_calm: Bool) -> List<Row> {
+  var shown = List<Row>()
+  if not is_calm { shown.push(:current) }
+  shown + [Row.steering, Row.speed, Row.position]
+}
+
+fn answer_log(maze: Maze, top: Int) -> Html {
+  rows = log_rows(maze.is_calm())
+  columns = sailing.log(maze.chart, maze.long_way).map(turn => rows.map(row => row.entry(turn)))
+  log_table(rows.map(row => row.heading), columns, top, 24)
 }
 
 fn pair(vector: Vector) -> Text { "({vector.x}, {vector.y})".replace("-", "−") }

@@ -15,7 +15,8 @@ test "a column of the log has the current, the steering, the speed and the posit
     to: Vector(6, 11),
   }
 
-  expect log_column(turn) == ["(0, 1)", "(−1, 0)", "(−3, 2)", "(6, 11)"]
+  expect log_rows(is_calm: false).map(row => row.entry(turn))
+    == ["(0, 1)", "(−1, 0)", "(−3, 2)", "(6, 11)"]
 }
 
 test "the key says \"only\" of the short way's length just when it's the shorter" {

@@ -16,7 +16,7 @@ pub fn svg(maze: Maze, name: Str) -> Text {
     "A Maze With Momentum",
     name,
     goal,
-    "{fitted_chart(maze, "")}{paragraph(rules(is_calm))}{examples(is_calm)}{blank_log(blank_log_turns(maze))}",
+    "{fitted_chart(maze, "")}{paragraph(instructions(is_calm))}{examples(is_calm)}{blank_log(blank_log_turns(maze))}",
   )
 }
 
@@ -36,43 +36,68 @@ fn blank_log(turns: Int) -> Html {
   log_table(["Speed", "Position"], List.filled(turns, []), 928, 26)
 }
 
-fn rules(is_calm: Bool) -> List<Text> {
-  var lines: List<Text> = [
-    "1.  The boat sits where grid lines cross. At speed (3, −1) it moves 3 right and 1 down.",
-    "2.  It starts at rest, as if its last move was (0, 0).",
-    "3.  Each turn, repeat the last move. You may steer by changing each number by up to 1.",
+// Returns the lines of the numbered rules, and of the question that follows them.
+fn instructions(is_calm: Bool) -> List<Text> {
+  var lines = List<Text>()
+  for i, rule in rules(is_calm) {
+    lines.push("{i + 1}.  {rule[0]}")
+    lines += rule[1..].map(line => "     {line}")
+  }
+
+  lines + ["", "Which way around the lighthouse is quicker?"]
+}
+
+// Returns each rule as its lines.
+fn rules(is_calm: Bool) -> List<List<Text>> {
+  var shown: List<List<Text>> = [
+    ["The boat sits where grid lines cross. At speed (3, −1) it moves 3 right and 1 down."],
+    ["It starts at rest, as if its last move was (0, 0)."],
+    ["Each turn, repeat the last move. You may steer by changing each number by up to 1."],
   ]
 
-  if not is_calm { lines += rule_for_currents }
-  next = if is_calm { 4 } else { 5 }
-  lines + [
-    "{next}.  Draw each move as a straight line. It may not touch land, not even at a corner.",
-    "{next + 1}.  Slow down in time! Your last move must be (0, 0), on the anchor. It counts as a turn.",
-    "",
-    "Which way around the lighthouse is quicker?",
+  if not is_calm { shown.push(rule_for_currents) }
+  shown + [
+    ["Draw each move as a straight line. It may not touch land, not even at a corner."],
+    ["Slow down in time! Your last move must be (0, 0), on the anchor. It counts as a turn."],
   ]
 }
 
 const rule_for_currents: List<Text> = [
-  "4.  If a move starts on a blue arrow, the current adds a push: (1, 0) for →, (1, 1) for ↗.",
-  "     The push stays in the move when you repeat it. Passing over an arrow does nothing.",
+  "If a move starts on a blue arrow, the current adds a push: (1, 0) for →, (1, 1) for ↗.",
+  "The push stays in the move when you repeat it. Passing over an arrow does nothing.",
 ]
 
-// Shows a move in calm water and, if the sea has currents, the same move in one.
+// Draws the small pictures beside the rules, which show where a boat may go next.
 fn examples(is_calm: Bool) -> Html {
-  calm = Chart { width: 7, height: 6, rows: List.filled(6, List.filled(7, Tile.water)) }
-  left = example(calm, 556, "After the move (2, 1),", "go to any dot.")
-  if is_calm { return "<g id='calm'>{left}</g>" }
+  var shown: List<Html> = [plain_example()]
+  if not is_calm { shown.push(example_of_a_current()) }
+  "{shown}"
+}
 
-  pushed = Chart { ..calm, currents: Map.of_pairs([(Vector(3, 2), Vector(0, 1))]) }
-  right = example(pushed, 688, "This current adds (0, 1),", "so the dots shift up.")
-  "<g id='calm'>{left}</g><g id='pushed'>{right}</g>"
+// In each example, the boat has just made this move.
+const example_from = Vector(1, 1)
+const example_to = Vector(3, 2)
+
+fn open_water() -> Chart {
+  Chart { width: 7, height: 6, rows: List.filled(6, List.filled(7, Tile.water)) }
+}
+
+// Its id says that this picture has no current. It's on every puzzle, calm or not.
+fn plain_example() -> Html {
+  drawn = example(open_water(), 556, "After the move (2, 1),", "go to any dot.")
+  "<g id='calm'>{drawn}</g>"
+}
+
+fn example_of_a_current() -> Html {
+  sea = Chart { ..open_water(), currents: Map.of_pairs([(example_to, Vector(0, 1))]) }
+  drawn = example(sea, 688, "This current adds (0, 1),", "so the dots shift up.")
+  "<g id='pushed'>{drawn}</g>"
 }
 
 fn example(sea: Chart, x: Int, first_line: Str, second_line: Str) -> Html {
   """
     <g transform="translate({x},{text_top + 88})" font-size="10.5" text-anchor="middle">
-    <g transform="scale(0.8)">{picture.choices(sea, Vector(1, 1), Vector(3, 2))}</g>
+    <g transform="scale(0.8)">{picture.choices(sea, example_from, example_to)}</g>
     <text x="56" y="16">{first_line}</text><text x="56" y="30">{second_line}</text>
     </g>
 
