@@ -7,14 +7,14 @@ import ./log_table { log_table }
 import ./maze { Channels, Maze }
 import ./picture
 import ./sailing
-import ./sheet { fitted_chart, line_height, page, paragraph, text_top }
+import ./sheet { below_notes, fitted_chart, page, paragraph }
 
 // Returns the answer key as an SVG file.
 pub fn svg(maze: Maze, name: Str) -> Text {
   lead = "The long way around takes {maze.turns()} turns. The short way takes {maze.short_way_turns()} at best."
   courses: Html = "{picture.course(maze.short_way, :dashed)}{picture.course(maze.long_way, :solid)}"
   notes = key_notes(maze)
-  log = answer_log(maze, text_top + line_height * notes.size + 8)
+  log = answer_log(maze, below_notes(notes.size))
   drawn = fitted_chart(maze, "{courses}{labels.turn_numbers(maze.long_way, maze.short_way)}")
   page("A Maze With Momentum: Key", name, lead, "{drawn}{paragraph(notes)}{log}")
 }
@@ -64,12 +64,16 @@ fn log_rows(is_calm: Bool) -> List<Row> {
   shown + [Row.steering, Row.speed, Row.position]
 }
 
+// With taller rows, a log that has all four would run into the page's bottom margin.
+const log_row_height = 24
+
 fn answer_log(maze: Maze, top: Int) -> Html {
   rows = log_rows(maze.is_calm())
   columns = sailing.log(maze.chart, maze.long_way).map(turn => rows.map(row => row.entry(turn)))
-  log_table(rows.map(row => row.heading), columns, top, 24)
+  log_table(rows.map(row => row.heading), columns, top, log_row_height)
 }
 
+// A printed page has a true minus sign. The marks are plain text, so marking.stet's `pair` doesn't.
 fn pair(vector: Vector) -> Text { "({vector.x}, {vector.y})".replace("-", "−") }
 
 fn squares(length: Int) -> Text { (F64(length) / F64(per_square)).to_fixed(1) }

@@ -2,13 +2,15 @@
 import markup
 import ./sheet { margin, text_width }
 
-pub const turns_per_band = 15
+// A short log's columns are no wider than if this many had to fit across the page.
+const min_turns_per_band = 15
+
 const heading_width = 70
 
 // Draws a table with a column for each turn, which wraps onto two bands. A column may be empty.
 pub fn log_table(headings: [Str], columns: [List<Text>], top: Int, row_height: Int) -> Html {
   // The page has no room for a third band.
-  per_band = max(turns_per_band, columns.size.ceil_div(2))
+  per_band = max(min_turns_per_band, columns.size.ceil_div(2))
   cell_width = (text_width - heading_width) / per_band
   number_height = 16
   band_height = number_height + headings.size * row_height + 12

@@ -162,4 +162,5 @@ fn note_text(note: Note) -> Text {
   "{finding}; best: {note.best.map(speed => pair(speed)).join(" ")}"
 }
 
+// The marks are plain text, so they have a keyboard's minus, unlike key_sheet.stet's `pair`.
 fn pair(vector: Vector) -> Text { "({vector.x}, {vector.y})" }

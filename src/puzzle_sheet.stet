@@ -2,38 +2,43 @@
 import markup
 import ./chart { Chart }
 import ./grid { Vector }
-import ./log_table { log_table, turns_per_band }
+import ./log_table { log_table }
 import ./maze { Maze }
 import ./picture
-import ./sheet { fitted_chart, page, paragraph, text_top }
+import ./sheet { below_notes, fitted_chart, page, paragraph, text_top }
 import ./tile { Tile }
 
 // Returns the puzzle as an SVG file. `name` says which maze it is, so that its key can be made.
 pub fn svg(maze: Maze, name: Str) -> Text {
   goal = "Sail from the boat to the anchor, and stop there. It can be done in {maze.turns()} turns, and no fewer."
   is_calm = maze.is_calm()
-  page(
-    "A Maze With Momentum",
-    name,
-    goal,
-    "{fitted_chart(maze, "")}{paragraph(instructions(is_calm))}{examples(is_calm)}{blank_log(blank_log_turns(maze))}",
-  )
+  drawn = fitted_chart(maze, "")
+  notes = paragraph(instructions(is_calm))
+  log = blank_log(blank_log_turns(maze))
+  page("A Maze With Momentum", name, goal, "{drawn}{notes}{examples(is_calm)}{log}")
 }
 
-const blank_turns = 2 * turns_per_band
-
+// A calm maze's answer may be beyond its size's range of turns, and so may any maze's short way.
 fn blank_log_turns(maze: Maze) -> Int {
   // The best course on either side fits.
   claim result >= maze.long_way.size - 1 and result >= maze.short_way.size - 1
 
-  max(room_for_answer(maze.turns()), maze.short_way_turns())
+  // There are two turns to spare after the answer, and the log is no wider than it has to be.
+  claim result >= 30 and result >= maze.turns() + 2
+  claim result == 30 or result == maze.turns() + 2 or result == maze.short_way_turns()
+
+  (usual_turns, spare_turns) = (30, 2)
+  max(usual_turns, max(maze.turns() + spare_turns, maze.short_way_turns()))
 }
 
-// A calm maze may take more turns than its size's range, and still needs a couple to spare.
-fn room_for_answer(turns: Int) -> Int { max(blank_turns, turns + 2) }
+// A calm puzzle has fewer rules, but its log is in the same place.
+const log_top = below_notes(instructions(is_calm: false).size)
+
+// This leaves as much room for a pencil as there is. The log ends at the page's bottom margin.
+const log_row_height = 26
 
 fn blank_log(turns: Int) -> Html {
-  log_table(["Speed", "Position"], List.filled(turns, []), 928, 26)
+  log_table(["Speed", "Position"], List.filled(turns, []), log_top, log_row_height)
 }
 
 // Returns the lines of the numbered rules, and of the question that follows them.

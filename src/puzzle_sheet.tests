@@ -5,9 +5,9 @@ test "the puzzle gives the number of turns" {
   expect svg(made, "a name").contains("It can be done in {made.long_way.size - 1} turns")
 }
 
-test "a log for more turns than usual has two to spare, and still only two bands" {
-  (turns, columns) = each((28, 30), (29, 31), (32, 34))
-  drawn = blank_log(room_for_answer(turns)).into_text()
+test "a log for more turns than usual still has only two bands, inside the margins" {
+  columns = each(30, 31, 34)
+  drawn = blank_log(columns).into_text()
   expect drawn.contains(">{columns}<") and not drawn.contains(">{columns + 1}<")
   expect drawn.count(">Turn<") == 2
   for rect in drawn.split_text("<rect x=\"").list()[1..] {

@@ -10,7 +10,7 @@ pub const margin = 40
 pub const text_width = page_width - 2 * margin
 const chart_top = 96
 pub const text_top = 758
-pub const line_height = 18
+const line_height = 18
 
 pub fn page(title: Str, name: Str, lead: Str, body: Html) -> Text {
   content: Html = """
@@ -58,3 +58,6 @@ pub fn paragraph(lines: [Text]) -> Html {
 
   "<g id='notes'>{rows}</g>"
 }
+
+// Returns where a log can begin, under this many lines of text.
+pub fn below_notes(lines: Int) -> Int { text_top + line_height * lines + 8 }
