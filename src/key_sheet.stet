@@ -1,10 +1,11 @@
 // Lays out the teacher's sheet: the chart with both courses, notes on them, and the answer's log.
 import markup
+import ./channels { Channels }
 import ./distance { per_square, track_length }
 import ./grid { Vector, zero }
 import ./labels
 import ./log_table { log_table }
-import ./maze { Channels, Maze }
+import ./maze { Maze }
 import ./picture
 import ./sailing
 import ./sheet { below_notes, fitted_chart, page, paragraph }
@@ -30,7 +31,7 @@ fn key_notes(maze: Maze) -> List<Text> {
     "Dashed arrows: the quickest course on the other side of the lighthouse, {only}{squares(dashed)} squares long.",
   ]
 
-  if swings_wide { notes.push(channels_note(maze.channels())) }
+  if swings_wide { notes.push(channels_note(channels.measure(maze))) }
   plus_current = if maze.is_calm() { "" } else { "plus the current, " }
   notes + [
     "A ring is a turn at rest. In the table, each speed is the one before it, {plus_current}plus the steering.",
@@ -38,8 +39,8 @@ fn key_notes(maze: Maze) -> List<Text> {
   ]
 }
 
-fn channels_note(channels: Channels) -> Text {
-  "The shortest line over water is {squares(channels.short)} squares on the dashed side and {squares(channels.long)} on the red. The dashed course swings wide of it."
+fn channels_note(lengths: Channels) -> Text {
+  "The shortest line over water is {squares(lengths.short)} squares on the dashed side and {squares(lengths.long)} on the red. The dashed course swings wide of it."
 }
 
 table Row  | heading: Str {

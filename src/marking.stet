@@ -36,9 +36,7 @@ fn Marker.mark(self, speeds: [Vector]) -> Mark {
   claim (result.way is :short) == (winding == winding_of(@maze.lighthouse, @maze.short_way))
 
   // So no mark contradicts the key: the long way is its side, and nobody beats its short way.
-  claim if result.way is :long {
-    side_of(@maze.lighthouse, track) == side_of(@maze.lighthouse, @maze.long_way)
-  }
+  claim if result.way is :long { side_of(@maze.lighthouse, track) == @maze.long_side }
 
   claim if result.way is :short and result.voyage.ending is :docked {
     track.size >= @maze.short_way.size

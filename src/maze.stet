@@ -1,11 +1,9 @@
 // Makes a maze: grows a sea, and hunts it for a start and a dock where the longer way is quicker.
 import random { Rng }
+import ./channels { channels_ignore_currents, has_longer_channel }
 import ./chart { Chart, stays_afloat }
 import ./currents { has_unit_pushes }
-import ./distance {
-  End, Line, are_shortest, has_line, leads_to, length_of, lines_ignore_currents, shortest_lines,
-  track_length,
-}
+import ./distance { End, are_shortest, length_of, shortest_lines, track_length }
 import ./grid { Vector, zero }
 import ./islands { Archipelago, is_inland }
 import ./lighthouse { Side, count_winding, side_of, winding_gives_the_side, winding_of }
@@ -34,7 +32,7 @@ pub type Maze {
   pub readonly dock: Vector,
   pub readonly long_way: List<Vector>,   // The answer.
   pub readonly short_way: List<Vector>,  // The quickest course on the other side.
-  long_side: Side,
+  pub readonly long_side: Side,
 }
   claim is_course(@chart, @start, @dock, @long_way) and is_course(@chart, @start, @dock, @short_way)
   claim side_of(@lighthouse, @long_way) == @long_side
@@ -86,6 +84,12 @@ fn Maze.of(survey: Survey, dock: Vector) -> Maze? {
 
 fn is_detour(long: Int, short: Int) -> Bool { long * 100 >= short * (100 + min_detour_percent) }
 
+pub fn Maze.short_side(self) -> Side {
+  claim result == side_of(@lighthouse, @short_way)
+
+  @long_side.other()
+}
+
 // The number that's printed on the puzzle.
 pub fn Maze.turns(self) -> Int {
   claim is_course(@chart, @start, @dock, @long_way) and @long_way.size == result + 1
@@ -99,8 +103,7 @@ pub fn Maze.turns(self) -> Int {
 pub fn Maze.short_way_turns(self) -> Int {
   claim is_course(@chart, @start, @dock, @short_way) and @short_way.size == result + 1
   claim every rival: List<Vector> {
-    if is_course(@chart, @start, @dock, rival)
-        and side_of(@lighthouse, rival) != side_of(@lighthouse, @long_way) {
+    if is_course(@chart, @start, @dock, rival) and side_of(@lighthouse, rival) == @short_side() {
       rival.size - 1 >= result > @turns()
     }
   }
@@ -115,13 +118,9 @@ pub fn Maze.way_of(self, track: [Vector]) -> Way {
   spec winding = winding_of(@lighthouse, track)
   claim (result is :long) == (winding == winding_of(@lighthouse, @long_way))
   claim (result is :short) == (winding == winding_of(@lighthouse, @short_way))
-  claim if result is :long {
-    side_of(@lighthouse, track) == side_of(@lighthouse, @long_way)
-  }
+  claim if result is :long { side_of(@lighthouse, track) == @long_side }
 
-  claim if result is :short {
-    side_of(@lighthouse, track) != side_of(@lighthouse, @long_way)
-  }
+  claim if result is :short { side_of(@lighthouse, track) == @short_side() }
 
   // The key's courses are on different sides, so they wind differently, and no track is like both.
   proof winding_gives_the_side(@lighthouse, @long_way)
@@ -130,46 +129,6 @@ pub fn Maze.way_of(self, track: [Vector]) -> Way {
   counted = count_winding(@lighthouse, track)
   if counted == count_winding(@lighthouse, @long_way) { return :long }
   if counted == count_winding(@lighthouse, @short_way) { :short } else { :extra_lap }
-}
-
-// Some line on the short way's side is so short that every line on the answer's is 15% longer.
-spec fn has_longer_channel(maze: Maze) -> Bool {
-  long_end = End { point: maze.dock, side: side_of(maze.lighthouse, maze.long_way) }
-  short_end = End { point: maze.dock, side: side_of(maze.lighthouse, maze.short_way) }
-  any short: Int {
-    has_line(maze.chart, maze.lighthouse, maze.start, short_end, short) and every long: Line {
-      if leads_to(maze.chart, maze.lighthouse, maze.start, long, long_end) {
-        length_of(long.points) * 100 >= short * 115
-      }
-    }
-  }
-}
-
-// Whether this is the length of the shortest line over water on a course's side.
-spec fn is_channel(maze: Maze, course: [Vector], length: Int) -> Bool {
-  end = End { point: maze.dock, side: side_of(maze.lighthouse, course) }
-  has_line(maze.chart, maze.lighthouse, maze.start, end, length) and every line: Line {
-    if leads_to(maze.chart, maze.lighthouse, maze.start, line, end) {
-      length_of(line.points) >= length
-    }
-  }
-}
-
-// The lengths of the shortest lines over water, on the long way's side and on the short way's.
-pub data Channels { long: Int, short: Int }
-
-pub fn Maze.channels(self) -> Channels {
-  claim is_channel(self, @long_way, result.long) and is_channel(self, @short_way, result.short)
-
-  // The figures never contradict the lesson.
-  claim if has_longer_channel(self) { result.long * 100 >= result.short * 115 }
-
-  lines = shortest_lines(@chart, @lighthouse, @start)
-  long = lines.get(End { point: @dock, side: @long_side })
-    else panic("a maze is only made if both of its channels were found")
-  short = lines.get(End { point: @dock, side: @long_side.other() })
-    else panic("a maze is only made if both of its channels were found")
-  Channels { long, short }
 }
 
 // The same seed and scale always make the same maze.
@@ -213,9 +172,7 @@ pub spec fn is_same_sea(a: Maze, b: Maze) -> Bool {
 // Returns the same maze without its currents, if its longer way is still the quicker one.
 pub fn Maze.in_calm_water(self) -> Maze? {
   claim if result is some(calm) {
-    is_same_sea(calm, self)
-      and calm.is_calm()
-      and side_of(@lighthouse, calm.long_way) == side_of(@lighthouse, @long_way)
+    is_same_sea(calm, self) and calm.is_calm() and calm.long_side == @long_side
   }
 
   // The answer's channel is as much longer as it was.
@@ -226,9 +183,9 @@ pub fn Maze.in_calm_water(self) -> Maze? {
     every short: List<Vector> {
       if result is none
           and is_calm_course(self, long, @long_side)
-          and is_calm_course(self, short, @long_side.other()) {
+          and is_calm_course(self, short, @short_side()) {
         any rival: List<Vector> {
-          is_calm_course(self, rival, @long_side.other()) and rival.size <= long.size
+          is_calm_course(self, rival, @short_side()) and rival.size <= long.size
         }
       }
     }
@@ -237,23 +194,11 @@ pub fn Maze.in_calm_water(self) -> Maze? {
   chart = @chart.without_currents()
   survey = Survey(chart, @lighthouse, @start)
   long_way = try survey.quickest(@dock, @long_side)
-  short_way = try survey.quickest(@dock, @long_side.other())
+  short_way = try survey.quickest(@dock, @short_side())
   if short_way.size <= long_way.size { return none }
   calm = Maze { ..self, chart, long_way, short_way }
   proof channels_ignore_currents(self, calm)
   calm
-}
-
-proof fn channels_ignore_currents(maze: Maze, calm: Maze) {
-  require identical(calm.chart, maze.chart.without_currents()), calm.long_side == maze.long_side
-  require calm.lighthouse == maze.lighthouse, calm.start == maze.start, calm.dock == maze.dock
-  claim if has_longer_channel(maze) { has_longer_channel(calm) }
-
-  long_end = End { point: maze.dock, side: side_of(maze.lighthouse, maze.long_way) }
-  short_end = End { point: maze.dock, side: side_of(maze.lighthouse, maze.short_way) }
-  prove side_of(calm.lighthouse, calm.short_way) == short_end.side
-  lines_ignore_currents(maze.chart, calm.chart, maze.lighthouse, maze.start, long_end)
-  lines_ignore_currents(maze.chart, calm.chart, maze.lighthouse, maze.start, short_end)
 }
 
 spec fn is_calm_course(maze: Maze, track: [Vector], side: Side) -> Bool {
@@ -321,15 +266,6 @@ fn Maze.meets_current(self) -> Bool { @long_way.any(point => @chart.currents.has
 fn Maze.looks_longer(self, lines: Map<End, Int>) -> Bool {
   claim if result and are_shortest(@chart, @lighthouse, @start, lines) { has_longer_channel(self) }
 
-  long_end = End { point: @dock, side: @long_side }
-  long = lines.get(long_end) else return false
-  short = lines.get(End { point: @dock, side: @long_side.other() }) else return false
-  spec short_end = End { point: @dock, side: side_of(@lighthouse, @short_way) }
-  prove if are_shortest(@chart, @lighthouse, @start, lines) {
-    has_line(@chart, @lighthouse, @start, short_end, short) and every line: Line {
-      if leads_to(@chart, @lighthouse, @start, line, long_end) { length_of(line.points) >= long }
-    }
-  }
-
-  is_detour(long, short)
+  found = channels.look_up(self, lines) else return false
+  is_detour(found.long, found.short)
 }
