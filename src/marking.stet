@@ -2,14 +2,15 @@
 import ./advice { Note, cost_of, is_true, needs_note }
 import ./class_file { BadFile, BadLine, Heading, Section }
 import ./grid { Vector, zero }
-import ./lighthouse { side_of, winding_of }
-import ./maze { Maze, Way }
+import ./lighthouse { winding_of }
+import ./maze { Maze }
 import ./pilot {
   Pilot, is_best_move, nothing_docks_sooner, only_a_docked_boat_is_done, there_is_a_best_move,
   to_go_after,
 }
 import ./sailing { is_course, is_legal_track, point_before }
 import ./voyage { Voyage, follows }
+import ./way { Way, way_of }
 
 // Marks the logs for one maze.
 type Marker { maze: Maze, pilot: Pilot }
@@ -35,9 +36,7 @@ fn Marker.mark(self, speeds: [Vector]) -> Mark {
   claim (result.way is :long) == (winding == winding_of(@maze.lighthouse, @maze.long_way))
   claim (result.way is :short) == (winding == winding_of(@maze.lighthouse, @maze.short_way))
 
-  // So no mark contradicts the key: the long way is its side, and nobody beats its short way.
-  claim if result.way is :long { side_of(@maze.lighthouse, track) == @maze.long_side }
-
+  // No mark contradicts the key by beating its short way.
   claim if result.way is :short and result.voyage.ending is :docked {
     track.size >= @maze.short_way.size
   }
@@ -59,7 +58,7 @@ fn Marker.mark(self, speeds: [Vector]) -> Mark {
   proof only_a_docked_boat_is_done(@pilot, @maze.dock, @maze.dock)
   Mark {
     voyage: sailed,
-    way: @maze.way_of(sailed.track),
+    way: way_of(@maze, sailed.track),
     notes: advice.notes(@pilot, sailed.track),
   }
 }

@@ -6,7 +6,7 @@ import ./currents { has_unit_pushes }
 import ./distance { End, are_shortest, length_of, shortest_lines, track_length }
 import ./grid { Vector, zero }
 import ./islands { Archipelago, is_inland }
-import ./lighthouse { Side, count_winding, side_of, winding_gives_the_side, winding_of }
+import ./lighthouse { Side, side_of }
 import ./sailing { is_course }
 import ./search { Survey }
 
@@ -109,26 +109,6 @@ pub fn Maze.short_way_turns(self) -> Int {
   }
 
   @short_way.size - 1
-}
-
-pub type Way = long | short | extra_lap
-
-// Says which of the key's courses a track winds around the lighthouse like, if either.
-pub fn Maze.way_of(self, track: [Vector]) -> Way {
-  spec winding = winding_of(@lighthouse, track)
-  claim (result is :long) == (winding == winding_of(@lighthouse, @long_way))
-  claim (result is :short) == (winding == winding_of(@lighthouse, @short_way))
-  claim if result is :long { side_of(@lighthouse, track) == @long_side }
-
-  claim if result is :short { side_of(@lighthouse, track) == @short_side() }
-
-  // The key's courses are on different sides, so they wind differently, and no track is like both.
-  proof winding_gives_the_side(@lighthouse, @long_way)
-  proof winding_gives_the_side(@lighthouse, @short_way)
-
-  counted = count_winding(@lighthouse, track)
-  if counted == count_winding(@lighthouse, @long_way) { return :long }
-  if counted == count_winding(@lighthouse, @short_way) { :short } else { :extra_lap }
 }
 
 // The same seed and scale always make the same maze.
