@@ -1,4 +1,5 @@
 // Reads a class's file, in which each heading picks the maze for the logs below it.
+import ./calm_water { in_calm_water }
 import ./grid { Vector }
 import ./maze { Maze, Scale, is_same_sea }
 
@@ -16,7 +17,7 @@ pub fn Heading.make_maze(self) -> Maze? {
   claim if result is some(made) { is_same_sea(made, maze.make(@seed, @scale)) }
 
   ordinary = maze.make(@seed, @scale)
-  if @is_calm { ordinary.in_calm_water() } else { ordinary }
+  if @is_calm { in_calm_water(ordinary) } else { ordinary }
 }
 
 pub data StudentLog { name: Text, speeds: List<Vector> }

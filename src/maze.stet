@@ -1,6 +1,6 @@
 // Makes a maze: grows a sea, and hunts it for a start and a dock where the longer way is quicker.
 import random { Rng }
-import ./channels { channels_ignore_currents, has_longer_channel }
+import ./channels { has_longer_channel }
 import ./chart { Chart, stays_afloat }
 import ./currents { has_unit_pushes }
 import ./distance { End, are_shortest, length_of, shortest_lines, track_length }
@@ -49,6 +49,40 @@ pub type Maze {
     }
   }
 
+pub fn Maze.new(
+  survey: Survey,
+  dock: Vector,
+  long_side: Side,
+  take long_way: List<Vector>,
+  take short_way: List<Vector>,
+) -> Maze {
+  proved require is_quickest(survey, dock, long_side, long_way)
+  proved require is_quickest(survey, dock, long_side.other(), short_way)
+  proved require short_way.size > long_way.size
+
+  Maze {
+    chart: survey.chart,
+    lighthouse: survey.lighthouse,
+    start: survey.start,
+    dock,
+    long_way,
+    short_way,
+    long_side,
+  }
+}
+
+// Whether a track is a course on this side of the lighthouse, and no other there is quicker.
+pub spec fn is_quickest(survey: Survey, dock: Vector, side: Side, track: [Vector]) -> Bool {
+  is_course(survey.chart, survey.start, dock, track)
+    and side_of(survey.lighthouse, track) == side
+    and every rival: List<Vector> {
+      if is_course(survey.chart, survey.start, dock, rival)
+          and side_of(survey.lighthouse, rival) == side {
+        rival.size >= track.size
+      }
+    }
+}
+
 // The answer is 15% longer than the short way, and saves two turns. In calm water it may not.
 spec fn has_wide_margins(maze: Maze) -> Bool {
   length_of(maze.long_way) * 100 >= length_of(maze.short_way) * 115
@@ -71,15 +105,7 @@ fn Maze.of(survey: Survey, dock: Vector) -> Maze? {
   (long_way, short_way) = if long_side is :even { (even, odd) } else { (odd, even) }
   if short_way.size < long_way.size + min_turns_saved { return none }
   if not is_detour(track_length(long_way), track_length(short_way)) { return none }
-  Maze {
-    chart: survey.chart,
-    lighthouse: survey.lighthouse,
-    start: survey.start,
-    dock,
-    long_way,
-    short_way,
-    long_side,
-  }
+  Maze(survey, dock, long_side, long_way, short_way)
 }
 
 fn is_detour(long: Int, short: Int) -> Bool { long * 100 >= short * (100 + min_detour_percent) }
@@ -147,43 +173,6 @@ pub spec fn is_same_sea(a: Maze, b: Maze) -> Bool {
     and a.lighthouse == b.lighthouse
     and a.start == b.start
     and a.dock == b.dock
-}
-
-// Returns the same maze without its currents, if its longer way is still the quicker one.
-pub fn Maze.in_calm_water(self) -> Maze? {
-  claim if result is some(calm) {
-    is_same_sea(calm, self) and calm.is_calm() and calm.long_side == @long_side
-  }
-
-  // The answer's channel is as much longer as it was.
-  claim if result is some(calm) and has_longer_channel(self) { has_longer_channel(calm) }
-
-  // No maze is refused whose long way can be sailed in fewer turns than its short way.
-  claim every long: List<Vector> {
-    every short: List<Vector> {
-      if result is none
-          and is_calm_course(self, long, @long_side)
-          and is_calm_course(self, short, @short_side()) {
-        any rival: List<Vector> {
-          is_calm_course(self, rival, @short_side()) and rival.size <= long.size
-        }
-      }
-    }
-  }
-
-  chart = @chart.without_currents()
-  survey = Survey(chart, @lighthouse, @start)
-  long_way = try survey.quickest(@dock, @long_side)
-  short_way = try survey.quickest(@dock, @short_side())
-  if short_way.size <= long_way.size { return none }
-  calm = Maze { ..self, chart, long_way, short_way }
-  proof channels_ignore_currents(self, calm)
-  calm
-}
-
-spec fn is_calm_course(maze: Maze, track: [Vector], side: Side) -> Bool {
-  is_course(maze.chart.without_currents(), maze.start, maze.dock, track)
-    and side_of(maze.lighthouse, track) == side
 }
 
 pub fn Maze.is_calm(self) -> Bool {

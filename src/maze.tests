@@ -1,6 +1,5 @@
 import ./grid
 import ./sailing
-import ./samples { calm_maze }
 import ./sketch { sketch }
 
 const readme: [u8] = embed "../README.md"
@@ -53,22 +52,4 @@ test "the long way's channel has to be 15% longer than the other one" {
 
   expect not maze.looks_longer(Map.of_pairs([(long_end, 23_000)]))
   expect not maze.looks_longer(Map.of_pairs([(short_end, 20_000)]))
-}
-
-test "calm water has the same land, lighthouse, boat and dock, and no current" {
-  (maze, calm) = (make(58, :small), calm_maze(58))
-  expect calm.is_calm() and not maze.is_calm()
-  expect calm.chart == Chart { ..maze.chart, currents: Map() }
-  expect (calm.lighthouse, calm.start, calm.dock) == (maze.lighthouse, maze.start, maze.dock)
-}
-
-test "calm water has its own turns, and the long way need only save one" {
-  // With their currents, these take 15, 15 and 14 turns. 17 is beyond the size's range.
-  (seed, long, short) = each((58, 13, 17), (82, 17, 19), (0, 14, 15))
-  calm = calm_maze(seed)
-  expect calm.turns() == long and calm.short_way_turns() == short
-}
-
-test "there's no calm maze if the long way would tie, or be slower" {
-  expect make(each(25, 9), :small).in_calm_water() is none
 }

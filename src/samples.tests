@@ -1,7 +1,8 @@
 // Real mazes, for the tests of several modules.
+import ./calm_water { in_calm_water }
 import ./maze { Maze, Scale }
 
 // The test has to pick a seed that has a calm maze.
 pub fn calm_maze(seed: Int, scale: Scale = :small) -> Maze {
-  maze.make(seed, scale).in_calm_water() else panic("seed {seed} has a calm maze")
+  in_calm_water(maze.make(seed, scale)) else panic("seed {seed} has a calm maze")
 }
