@@ -1,8 +1,9 @@
 import ./chart { Chart }
+import ./hunt
 import ./samples { calm_maze }
 
 test "calm water has the same land, lighthouse, boat and dock, and no current" {
-  (made, calm) = (maze.make(58, :small), calm_maze(58))
+  (made, calm) = (hunt.make(58, :small), calm_maze(58))
   expect calm.is_calm() and not made.is_calm()
   expect calm.chart == Chart { ..made.chart, currents: Map() }
   expect (calm.lighthouse, calm.start, calm.dock) == (made.lighthouse, made.start, made.dock)
@@ -16,5 +17,5 @@ test "calm water has its own turns, and the long way need only save one" {
 }
 
 test "there's no calm maze if the long way would tie, or be slower" {
-  expect in_calm_water(maze.make(each(25, 9), :small)) is none
+  expect in_calm_water(hunt.make(each(25, 9), :small)) is none
 }

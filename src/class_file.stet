@@ -1,7 +1,8 @@
 // Reads a class's file, in which each heading picks the maze for the logs below it.
 import ./calm_water { in_calm_water }
 import ./grid { Vector }
-import ./maze { Maze, Scale, is_same_sea }
+import ./hunt { Scale }
+import ./maze { Maze, is_same_sea }
 
 // What a sheet prints to say which maze it is.
 pub data Heading { scale: Scale, seed: Int, is_calm: Bool = false }
@@ -14,9 +15,9 @@ pub fn Heading.text(self) -> Text {
 pub fn Heading.make_maze(self) -> Maze? {
   claim @is_calm or result is not none
   claim if result is some(made) { made.is_calm() == @is_calm }
-  claim if result is some(made) { is_same_sea(made, maze.make(@seed, @scale)) }
+  claim if result is some(made) { is_same_sea(made, hunt.make(@seed, @scale)) }
 
-  ordinary = maze.make(@seed, @scale)
+  ordinary = hunt.make(@seed, @scale)
   if @is_calm { in_calm_water(ordinary) } else { ordinary }
 }
 

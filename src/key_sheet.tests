@@ -1,7 +1,8 @@
+import ./hunt
 import ./samples { calm_maze }
 
 test "the key draws each turn of both courses" {
-  made = maze.make(3, :small)
+  made = hunt.make(3, :small)
   expect svg(made, "").count("class=\"solid\"") == made.turns()
   expect svg(made, "").count("class=\"dashed\"") == made.short_way_turns()
 }
@@ -29,7 +30,7 @@ test "the key says \"only\" of the short way's length just when it's the shorter
 test "a key that doesn't say \"only\" gives the two channels, in the next note" {
   set_time_limit(120s)
   (seed, scale, dashed, red) =
-    each((105929, maze.Scale.small, "20.8", "24.8"), (147, maze.Scale.medium, "33.9", "39.5"))
+    each((105929, hunt.Scale.small, "20.8", "24.8"), (147, hunt.Scale.medium, "33.9", "39.5"))
   printed = svg(calm_maze(seed, scale), "")
   notes = printed.lines().filter(line => line.contains("xml:space"))
   expect notes.size == 5 and notes[1].contains(">Dashed arrows")

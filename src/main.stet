@@ -2,9 +2,10 @@ import cli
 import io
 import system
 import ./class_file { BadFile, Heading, Problem }
+import ./hunt { Scale }
 import ./key_sheet
 import ./marking
-import ./maze { Maze, Scale, is_same_sea }
+import ./maze { Maze, is_same_sea }
 import ./puzzle_sheet
 
 // Makes a sea maze for a boat that keeps its speed, and prints it as SVG.
@@ -58,7 +59,7 @@ fn choose_maze(options: Options) -> (Heading, Maze) {
   claim if succeeds { result.1.is_calm() == options.calm }
   claim if succeeds and options.seed is some(seed) { result.0.seed == seed }
   claim if succeeds {
-    is_same_sea(result.1, maze.make(result.0.seed, result.0.scale))
+    is_same_sea(result.1, hunt.make(result.0.seed, result.0.scale))
   }
 
   claim if fails { options.calm and options.seed is not none }

@@ -8,20 +8,20 @@ test "it prints the maze for a seed" with scenarios {
   with_tool(() => {
     printed = run_command("--size small --seed 3")
     expect printed.exit_code == 0 and printed.stderr == ""
-    expect printed.stdout == puzzle_sheet.svg(maze.make(3, :small), "small sea, seed 3")
+    expect printed.stdout == puzzle_sheet.svg(hunt.make(3, :small), "small sea, seed 3")
   })
 }
 
 test "--key prints the same maze's key" with scenarios {
   with_tool(() => {
     expect run_command("--size small --seed 3 --key")
-      == CommandResult { stdout: key_sheet.svg(maze.make(3, :small), "small sea, seed 3") }
+      == CommandResult { stdout: key_sheet.svg(hunt.make(3, :small), "small sea, seed 3") }
   })
 }
 
 test "--save writes the puzzle and its key, in a folder that it makes" with scenarios {
   with_tool(() => {
-    made = maze.make(3, :small)
+    made = hunt.make(3, :small)
     expect run_command("--size small --seed 3 --save out")
       == CommandResult { stdout: "out/small-3.svg\nout/small-3-key.svg\n" }
     expect read_file("out/small-3.svg") == puzzle_sheet.svg(made, "small sea, seed 3")
@@ -43,7 +43,7 @@ test "a negative seed keeps its sign, on both sheets and in their files' names" 
 
 test "--save replaces the sheets that were there, and leaves other files alone" with scenarios {
   with_tool(() => {
-    made = maze.make(3, :small)
+    made = hunt.make(3, :small)
     for name in ["small-3", "small-3-key", "small-4"] { write_file("out/{name}.svg", "old") }
     expect run_command("--size small --seed 3 --save out/")
       == CommandResult { stdout: "out/small-3.svg\nout/small-3-key.svg\n" }
@@ -60,7 +60,7 @@ test "a key that can't be saved is a failure, and isn't listed" with scenarios {
     expect failed.exit_code == 1 and failed.stdout == "out/small-3.svg\n"
     expect failed.stderr.contains("small-3-key.svg")
     expect read_file("out/small-3.svg")
-      == puzzle_sheet.svg(maze.make(3, :small), "small sea, seed 3")
+      == puzzle_sheet.svg(hunt.make(3, :small), "small sea, seed 3")
   })
 }
 

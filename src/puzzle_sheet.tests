@@ -1,7 +1,8 @@
+import ./hunt
 import ./samples { calm_maze }
 
 test "the puzzle gives the number of turns" {
-  made = maze.make(3, :small)
+  made = hunt.make(3, :small)
   expect svg(made, "a name").contains("It can be done in {made.long_way.size - 1} turns")
 }
 
@@ -25,12 +26,12 @@ test "the examples have nine dots each, and the current lifts them" {
 }
 
 test "the puzzle doesn't give the answer away" {
-  made = maze.make(3, :small)
+  made = hunt.make(3, :small)
   expect svg(made, "").count("class=\"solid\"") == examples(false).text().count("class=\"solid\"")
 }
 
 test "the puzzle states each rule that the number of turns depends on" {
-  printed = svg(maze.make(3, :small), "")
+  printed = svg(hunt.make(3, :small), "")
   for rule in [
     "At speed (3, −1) it moves 3 right and 1 down.",
     "It starts at rest",

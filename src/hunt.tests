@@ -38,18 +38,18 @@ test "a sea where the short way is also the quick way makes no maze" {
     ".........",
   ])
 
-  expect Maze.of(Survey(chart, Vector(4, 3), Vector(1, 1)), Vector(8, 1)) is none
+  expect maze_with_dock(Survey(chart, Vector(4, 3), Vector(1, 1)), Vector(8, 1)) is none
 }
 
 test "the long way's channel has to be 15% longer than the other one" {
   maze = make(3, :small)
   long_end = End { point: maze.dock, side: maze.long_side }
   short_end = End { point: maze.dock, side: maze.short_side() }
-  expect maze.looks_longer(Map.of_pairs([(long_end, 23_000), (short_end, 20_000)]))
+  expect looks_longer(maze, Map.of_pairs([(long_end, 23_000), (short_end, 20_000)]))
   for too_short in [22_999, 20_000, 10_000] {
-    expect not maze.looks_longer(Map.of_pairs([(long_end, too_short), (short_end, 20_000)]))
+    expect not looks_longer(maze, Map.of_pairs([(long_end, too_short), (short_end, 20_000)]))
   }
 
-  expect not maze.looks_longer(Map.of_pairs([(long_end, 23_000)]))
-  expect not maze.looks_longer(Map.of_pairs([(short_end, 20_000)]))
+  expect not looks_longer(maze, Map.of_pairs([(long_end, 23_000)]))
+  expect not looks_longer(maze, Map.of_pairs([(short_end, 20_000)]))
 }
