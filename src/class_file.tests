@@ -1,4 +1,4 @@
-const small_nine = Heading { scale: :small, seed: 9 }
+const small_nine = MazeName { scale: :small, seed: 9 }
 
 fn bad_lines(file: [u8]) -> List<(Int, Problem)> {
   _ = parse(file) catch e { return e.lines.map(line => (line.number, line.problem)) }
@@ -11,7 +11,7 @@ test "each log goes under the heading above it, and names and headings may repea
   file = "small sea, seed 9\nAnn: (-1, 2) (0, 3)\nAnn:\nlarge sea, seed -3\nsmall sea, seed 9\nAnn:"
   expect parse(file) == [
     Section { line_number: 1, heading: small_nine, logs: [ann, blank] },
-    Section { line_number: 4, heading: Heading { scale: :large, seed: -3 } },
+    Section { line_number: 4, heading: MazeName { scale: :large, seed: -3 } },
     Section { line_number: 5, heading: small_nine, logs: [blank] },
   ]
 }
@@ -27,7 +27,7 @@ test "padding, Windows line ends and a byte order mark are ignored" {
   expect parse(file) == [Section { line_number: 1, heading: small_nine, logs: [log] }]
 }
 
-test "any sheet's heading reads back" (heading: Heading) {
+test "any sheet's heading reads back" (heading: MazeName) {
   expect parse(heading.text()) == [Section { line_number: 1, heading }]
 }
 
@@ -87,7 +87,7 @@ fn Slip.made_on(self, letter: Str) -> Text {
 
 // Each slip is made on one letter. The word "seed" only gets capitals, and the number is left
 // alone.
-fn mistyped(heading: Heading, slips: [(u8, Slip)]) -> Text {
+fn mistyped(heading: MazeName, slips: [(u8, Slip)]) -> Text {
   text = heading.text()
   word_at = text.find_bytes("seed") else panic("a heading has the word seed")
   var letters: List<Text> = List.filled_by(text.size, i => text[i..i + 1])
@@ -102,7 +102,7 @@ fn mistyped(heading: Heading, slips: [(u8, Slip)]) -> Text {
 }
 
 test "no log is put under the heading before a mistyped one" (
-  heading: Heading,
+  heading: MazeName,
   slips: List<(u8, Slip)>,
 ) {
   line = mistyped(heading, slips) + each("", ":", " : (0, 1)", ": 12 turns")

@@ -1,11 +1,12 @@
 import cli
 import io
 import system
-import ./class_file { BadFile, Heading, Problem }
+import ./class_file { BadFile }
 import ./hunt { Scale }
 import ./key_sheet
 import ./marking
 import ./maze { Maze, is_same_sea }
+import ./maze_name { MazeName, NoCalmMaze }
 import ./puzzle_sheet
 
 // Makes a sea maze for a boat that keeps its speed, and prints it as SVG.
@@ -28,8 +29,6 @@ Options is cli.Cli {
 // A fresh seed is short enough to copy from a printed sheet.
 const fresh_seeds = 1_000_000
 
-data NoCalmMaze {}
-
 fn run(options: Options) {
   // Printing to a closed pipe ends the program, so no sheet is still to be saved by then.
   claim before io.save(_, _) { io.with_stdout never called and io.write_stdout never called }
@@ -44,18 +43,22 @@ fn run(options: Options) {
 fn make_sheets(options: Options) {
   claim never uses files except [io.make_folders, io.save]
 
-  (heading, made) = choose_maze(options)
-  name = heading.text()
+  (name, made) = choose_maze(options)
   if options.save is some(folder) {
-    save_both(made, name, folder, file_stem(heading))
+    save_both(made, name, folder)
   } else {
-    svg = if options.key { key_sheet.svg(made, name) } else { puzzle_sheet.svg(made, name) }
+    svg = if options.key {
+      key_sheet.svg(made, name.text())
+    } else {
+      puzzle_sheet.svg(made, name.text())
+    }
+
     io.with_stdout(add => add(svg))
   }
 }
 
 // A fresh seed is drawn again if it has no calm maze, but the user's own is never swapped.
-fn choose_maze(options: Options) -> (Heading, Maze) {
+fn choose_maze(options: Options) -> (MazeName, Maze) {
   claim if succeeds { result.1.is_calm() == options.calm }
   claim if succeeds and options.seed is some(seed) { result.0.seed == seed }
   claim if succeeds {
@@ -67,21 +70,21 @@ fn choose_maze(options: Options) -> (Heading, Maze) {
   scale = options.size else Scale.medium
   loop {
     seed = options.seed else Random.below(fresh_seeds)
-    heading = Heading { scale, seed, is_calm: options.calm }
-    if heading.make_maze() is some(made) { return (heading, made) }
-    if options.seed is not none { fail NoCalmMaze {} }
+    name = MazeName { scale, seed, is_calm: options.calm }
+    made = name.make_maze() catch e {
+      if options.seed is none { continue }
+      fail e
+    }
+
+    return (name, made)
   }
 }
 
-fn file_stem(heading: Heading) -> Text {
-  "{heading.scale.name}{if heading.is_calm { "-calm" } else { "" }}-{heading.seed}"
-}
-
-fn save_both(made: Maze, name: Str, folder: cli.File, stem: Str) {
-  (puzzle, key) = ("{stem}.svg", "{stem}-key.svg")
+fn save_both(made: Maze, name: MazeName, folder: cli.File) {
+  (puzzle, key) = ("{name.file_stem()}.svg", "{name.file_stem()}-key.svg")
   io.make_folders(folder.path())
-  io.save("{folder.path()}/{puzzle}", puzzle_sheet.svg(made, name))
-  io.save("{folder.path()}/{key}", key_sheet.svg(made, name)) catch e {
+  io.save("{folder.path()}/{puzzle}", puzzle_sheet.svg(made, name.text()))
+  io.save("{folder.path()}/{key}", key_sheet.svg(made, name.text())) catch e {
     // The puzzle stays, so it's listed. If that fails too, the missing key is what to report.
     io.write_stdout(listing(folder, puzzle)) catch _ {}
     fail e
@@ -124,7 +127,7 @@ fn main() -> u8 {
     match e {
       io.Error(error) => Log.line("sea-maze: {error}")
       NoCalmMaze(_) =>
-        Log.line("sea-maze: {Problem.no_calm_maze.message}; try another, or leave out --seed")
+        Log.line("sea-maze: {maze_name.no_calm_maze}; try another, or leave out --seed")
       BadFile(bad) => for line in bad.lines {
         Log.line("sea-maze: line {line.number}: {line.problem.message}")
       }

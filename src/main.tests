@@ -241,7 +241,8 @@ test "--calm refuses a seed whose long way wouldn't be quicker, and saves nothin
 test "a fresh seed is drawn again until it has a calm maze" {
   for seed in [9, 25, 58] { Random.below.answer_next(seed) }
   options = Options { seed: none, size: :small, calm: true, key: false, save: none, mark: none }
-  expect choose_maze(options) == (Heading { scale: :small, seed: 58, is_calm: true }, calm_maze(58))
+  expect choose_maze(options)
+    == (MazeName { scale: :small, seed: 58, is_calm: true }, calm_maze(58))
 }
 
 test "the help shows --calm" with scenarios {

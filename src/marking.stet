@@ -1,9 +1,10 @@
 // Marks a class's logs, and words the report.
 import ./advice { Note, cost_of, is_true, needs_note }
-import ./class_file { BadFile, BadLine, Heading, Section }
+import ./class_file { BadFile, BadLine, Section }
 import ./grid { Vector, zero }
 import ./lighthouse { winding_of }
 import ./maze { Maze }
+import ./maze_name { MazeName, NoCalmMaze }
 import ./pilot {
   Pilot, is_best_move, nothing_docks_sooner, only_a_docked_boat_is_done, there_is_a_best_move,
   to_go_after,
@@ -95,20 +96,22 @@ proof fn advice_never_beats_the_answer(marker: Marker, track: [Vector], to_go: I
 // Fails with every heading that names no maze, if there are any.
 pub fn report(sections: [Section]) -> Text {
   // A marker is slow to make and large to keep, so each maze's sections are done together.
-  var places = Map<Heading, List<Int>>()
+  var places = Map<MazeName, List<Int>>()
   for at, section in sections { places.get_or_insert(section.heading, []).push(at) }
 
   var parts: List<Text> = List.filled(sections.size, ""), bad_lines = List<BadLine>()
   for heading, group in places {
-    if heading.make_maze() is some(made) {
-      marker = Marker(made)
-      for at in group { parts[at] = section_text(marker, sections[at]) }
-    } else {
+    made = heading.make_maze() catch NoCalmMaze(_) {
       bad_lines += group.map(at => BadLine {
         number: sections[at].line_number,
         problem: :no_calm_maze,
       })
+
+      continue
     }
+
+    marker = Marker(made)
+    for at in group { parts[at] = section_text(marker, sections[at]) }
   }
 
   if not bad_lines.is_empty() {
