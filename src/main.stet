@@ -105,20 +105,28 @@ fn mark_class(file: Path) {
   io.with_stdout(add => add(report))
 }
 
-// cli.read keeps an option's last value, and even its reject_repeats lets a flag be repeated. It
-// takes no value that begins with two dashes as a word of its own, so each such word is an option.
 fn read_options() -> Options {
-  var given = List<Text>()
-  for word in Env.args() {
-    name: Text = if word == "-h" { "--help" } else { word.cut('=').0 }
-    if name.starts_with("--") and given.has(name) {
-      fail cli.invalid("sea-maze", "{system.unquoted_line(name)} was given twice")
-    }
-
-    given.push(name)
+  if repeated_option() is some(option) {
+    fail cli.invalid("sea-maze", "{system.unquoted_line(option)} was given twice")
   }
 
   cli.read<Options>("sea-maze")
+}
+
+// Returns the first option that's given twice. The cli library can refuse repeats, but it would
+// still allow a repeated flag, as in `--key --key`.
+fn repeated_option() -> Text? {
+  var given = List<Text>()
+  for word in Env.args() {
+    option: Text = if word == "-h" { "--help" } else { word.cut('=').0 }
+
+    // A value never begins with two dashes, unless it's joined to its option, as in `--save=--x`.
+    if not option.starts_with("--") { continue }
+    if given.has(option) { return option }
+    given.push(option)
+  }
+
+  none
 }
 
 fn main() -> u8 {
