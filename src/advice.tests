@@ -1,9 +1,8 @@
-import ./grid { zero }
 import ./sketch { canal }
 
 // Follows a track along the canal, to a dock at (10, 1).
 fn canal_notes(xs: [Int]) -> List<Note> {
-  notes(Pilot(canal(), zero, Vector(10, 1)), xs.map(x => Vector(x, 1)))
+  notes(Pilot(canal(), Vector(10, 1)), xs.map(x => Vector(x, 1)))
 }
 
 fn note(turn: Int, finding: Finding, best: [Int]) -> Note {

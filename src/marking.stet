@@ -22,7 +22,7 @@ data Mark { voyage: Voyage, way: Way, notes: List<Note> }
 fn Marker.new(maze: Maze) -> Marker {
   claim identical(result.maze, maze)
 
-  Marker { maze, pilot: Pilot(maze.chart, maze.lighthouse, maze.dock) }
+  Marker { maze, pilot: Pilot(maze.chart, maze.dock) }
 }
 
 fn Marker.mark(self, speeds: [Vector]) -> Mark {

@@ -4,7 +4,7 @@
 // finds every way there. A boat is given by its last move, from `before` to `at`, which has to have
 // been clear of land.
 import ./chart { Chart, moves_begin_on_water, moves_can_be_reversed, stays_afloat }
-import ./grid { Vector }
+import ./grid { Vector, zero }
 import ./sailing { is_course, is_legal_move, is_legal_track, is_move, next_points, point_before }
 import ./search { Survey, legal_moves_are_reached, reached_moves_lead_back }
 
@@ -12,11 +12,13 @@ pub type Pilot { pub readonly chart: Chart, pub readonly dock: Vector, from_dock
   claim identical(@from_dock.chart, @chart) and @from_dock.start == @dock
   claim stays_afloat(@chart, @dock, @dock)
 
-pub fn Pilot.new(chart: Chart, lighthouse: Vector, dock: Vector) -> Pilot {
+pub fn Pilot.new(chart: Chart, dock: Vector) -> Pilot {
   proved require stays_afloat(chart, dock, dock)
   claim identical(result.chart, chart) and result.dock == dock
 
-  Pilot { chart, dock, from_dock: Survey(chart, lighthouse, dock) }
+  // A survey tells a lighthouse's two sides apart, but a pilot may take either, so any point will
+  // do. No boat can go around the chart's corner, which leaves just one side to search.
+  Pilot { chart, dock, from_dock: Survey(chart, lighthouse: zero, start: dock) }
 }
 
 // Returns the fewest turns in which a boat could dock, or none if it can't.

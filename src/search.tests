@@ -38,4 +38,10 @@ test "each side of the lighthouse has its own quickest course" {
   north = survey.quickest(Vector(5, 1), :odd) else panic("the north is open")
   expect south.map(point => point.x) == [1, 2, 4, 5, 5]
   expect north.any(point => point.y == 6) and north.size > south.size
+
+  // A move's fewest turns are those of the quicker side, whichever that is.
+  expect survey.fewest_turns(Vector(5, 1), Vector(5, 1)) == south.size - 1
+  from_north = Survey(chart, Vector(3, 3), Vector(1, 6))
+  across = from_north.quickest(Vector(5, 6), :odd) else panic("the north is open")
+  expect from_north.fewest_turns(Vector(5, 6), Vector(5, 6)) == across.size - 1
 }
