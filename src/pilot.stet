@@ -105,6 +105,7 @@ pub proof fn there_is_a_best_move(pilot: Pilot, before: Vector, at: Vector, to_g
 }
 
 // A boat that only makes best moves after this turn docks in exactly its turns to go.
+// This is a promise in README.md, so it stays, though no other proof calls it.
 pub proof fn best_moves_dock_on_time(pilot: Pilot, track: [Vector], turns: Int, to_go: Int) {
   require 0 <= turns < track.size, to_go_after(pilot, track, turns) == to_go
   require every turn in turns + 1..track.size {
@@ -134,6 +135,7 @@ pub proof fn nothing_docks_sooner(pilot: Pilot, start: Vector, course: [Vector],
 }
 
 // A move that no course could have bettered is never left out of the advice.
+// This is a promise in README.md, so it stays, though no other proof calls it.
 pub proof fn a_quickest_finish_is_advised(
   pilot: Pilot,
   start: Vector,

@@ -39,6 +39,7 @@ pub spec fn is_course(chart: Chart, start: Vector, dock: Vector, track: [Vector]
 }
 
 // No course goes around the outside of the chart, where a student couldn't follow it.
+// This is a promise in README.md, so it stays, though no other proof calls it.
 pub proof fn courses_stay_on_the_chart(chart: Chart, start: Vector, dock: Vector, track: [Vector]) {
   require is_course(chart, start, dock, track)
   claim every turn in 1..track.size { is_on_chart(chart, track[turn]) } by {
