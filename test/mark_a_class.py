@@ -12,7 +12,7 @@ import subprocess
 from collections import defaultdict
 from itertools import accumulate, pairwise
 
-from sail_the_sheets import STEERS, Sheet, add, subtract
+from sheets import STEERS, Sheet, add, subtract
 
 REST = (0, 0)
 PENS = ("solid", "dashed")

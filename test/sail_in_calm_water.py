@@ -7,7 +7,8 @@ import os
 import subprocess
 import sys
 
-from sail_the_sheets import Sheet, check
+from sheet_checks import check
+from sheets import Sheet
 
 
 def check_calm(size, seed):
