@@ -12,7 +12,7 @@ import subprocess
 from collections import defaultdict
 from itertools import accumulate, pairwise
 
-from sheets import STEERS, Sheet, add, subtract
+from sheets import STEERS, Maze, add, subtract
 
 REST = (0, 0)
 PENS = ("solid", "dashed")
@@ -21,10 +21,9 @@ PENS = ("solid", "dashed")
 class Teacher:
     """Marks one maze. A boat is a position and a speed."""
 
-    def __init__(self, size, seed, calm=False):
-        self.heading = f"{size}{' calm' * calm} sea, seed {seed}"
-        self.key = Sheet("--size", size, f"--seed={seed}", "--key", *["--calm"] * calm)
-        answer, short_way = ([turn["Speed"] for turn in self.key.sail(pen)[0]] for pen in PENS)
+    def __init__(self, maze):
+        self.heading, self.key = maze.heading, maze.key()
+        answer, short_way = ([turn["Speed"] for turn in self.key.sail(pen).log] for pen in PENS)
         self.turns, self.long_angle = len(answer), self.angle(self.key.start, answer)
         self.ways = {0: "the long way", self.laps(short_way): "the short way"}
         self.start, self.docked = (self.key.start, REST), (self.key.dock, REST)
@@ -152,9 +151,9 @@ def check(sections):
 
 
 rng = random.Random(1)
-mazes = [("small", -(2**63)), ("small", 0), ("small", 9), ("medium", 7), ("large", 0)]
-calm_mazes = [("small", 0), ("medium", 147)]
-teachers = [Teacher(*maze, calm=True) for maze in calm_mazes] + [Teacher(*maze) for maze in mazes]
+mazes = [Maze("small", 0, calm=True), Maze("medium", 147, calm=True)]
+mazes += [Maze("small", seed) for seed in (-(2**63), 0, 9)] + [Maze("medium", 7), Maze("large", 0)]
+teachers = [Teacher(maze) for maze in mazes]
 
 printed, _ = check([t.section([t.invent_log(rng) for _ in range(200)]) for t in teachers * 2])
 for words in ["long way", "short way", "in current", "land", "unfinished", "cost 3", "no way"]:

@@ -3,26 +3,23 @@
 
 With no arguments it tries a few seeds. `sail_in_calm_water.py SIZE COUNT` tries COUNT of one size.
 """
-import os
-import subprocess
 import sys
 
-from sheet_checks import check
-from sheets import Sheet
+from sheet_checks import check_sheets
+from sheets import Maze
 
 
 def check_calm(size, seed):
-    arguments = ["--size", size, f"--seed={seed}"]
-    ordinary = Sheet(*arguments, "--key")
-    _, long_side, _ = ordinary.sail("solid")
+    ordinary, calm = Maze(size, seed).key(), Maze(size, seed, calm=True)
+    long_side = ordinary.sail("solid").side
     ordinary.currents = {}
     fewest = ordinary.fewest_turns()
     if fewest[long_side] < fewest[not long_side]:
-        assert Sheet(*arguments, "--calm").chart() == ordinary.chart()
-        check(size, seed, calm=True)
+        assert calm.puzzle().chart() == ordinary.chart()
+        check_sheets(calm)
     else:
-        refused = subprocess.run([os.environ["PROGRAM"], *arguments, "--calm"], capture_output=True)
-        assert (refused.returncode, refused.stdout) == (1, b""), f"{size} {seed} wasn't refused"
+        refused = calm.run(check=False)
+        assert (refused.returncode, refused.stdout) == (1, b""), f"{calm.heading} wasn't refused"
         assert b"no calm maze" in refused.stderr
 
 

@@ -5,7 +5,8 @@ With no arguments it tries a few seeds. `sail_the_sheets.py SIZE COUNT` tries CO
 """
 import sys
 
-from sheet_checks import check
+from sheet_checks import check_sheets
+from sheets import Maze
 
 if len(sys.argv) == 3:
     cases = [(sys.argv[1], seed) for seed in range(int(sys.argv[2]))]
@@ -15,4 +16,4 @@ else:
     cases += [("medium", seed) for seed in range(4)] + [("large", seed) for seed in range(2)]
     cases += [("large", 600371)]  # Its short way takes 32 turns.
 for case in cases:
-    check(*case)
+    check_sheets(Maze(*case))

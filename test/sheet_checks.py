@@ -3,7 +3,7 @@ import math
 import re
 
 import svg
-from sheets import STEERS, Paper, Sheet, add, is_along, subtract
+from sheets import STEERS, Paper, add, is_along, subtract
 
 # In millimeters. No printer inks the very edge of the paper.
 PAPERS = {"A4": (210, 297), "US Letter": (215.9, 279.4)}
@@ -144,58 +144,92 @@ def check_lesson(key, red_channel, dashed_channel):
     assert dashed < red
 
 
-def check(size, seed, calm=False):
-    print(size, seed, flush=True)
-    arguments = ["--size", size, f"--seed={seed}"] + ["--calm"] * calm
-    puzzle, key = Sheet(*arguments), Sheet(*arguments, "--key")
+def check_wording(sheet, maze):
+    """A sheet names its maze, and only mentions currents if it has some."""
+    assert maze.heading in (mark.text for mark in sheet.marks)
+    assert ("current" in sheet.text.lower()) != maze.calm
+
+
+def check_rule_numbers(puzzle, calm):
+    """The rules are numbered with no gap, though a calm puzzle has one fewer."""
+    assert re.findall(r"(\d)\.  [A-Z]", puzzle.text) == list("12345" if calm else "123456")
+
+
+def check_puzzle_chart(puzzle, key):
+    """The puzzle has the key's sea, with the boat afloat and the lighthouse ashore, and no course."""
     assert puzzle.chart() == key.chart()
-    if not calm and (size, seed) in FINGERPRINTS:
-        assert puzzle.fingerprint() == FINGERPRINTS[size, seed], puzzle.fingerprint()
+    assert puzzle.start not in puzzle.edges and puzzle.lighthouse in puzzle.edges
+    assert not any(puzzle.find("sea", name) for name in ("solid", "dashed", "turns"))
+
+
+def check_answer_log(key, long, calm):
+    """The key's table has the red course's numbers, and the text says where they start from."""
+    rows = ["Steering", "Speed", "Position"] + ([] if calm else ["Current"])
+    assert key.printed_log() == [{row: turn[row] for row in rows} for turn in long.log]
+    assert key.pair("The boat starts at") == key.start and key.pair("with speed") == (0, 0)
+
+
+def check_blank_log(puzzle, long, short):
+    """The puzzle's log is empty, and has room for either course."""
+    columns = puzzle.printed_log()
+    assert len(columns) == max(30, long.turns + 2, short.turns), len(columns)
+    assert all(column == {"Speed": None, "Position": None} for column in columns)
+
+
+def check_turns(puzzle, key, long, short):
+    """Each course is the quickest on its side, the long one wins, and the sheets give their turns."""
+    assert puzzle.fewest_turns() == {long.side: long.turns, short.side: short.turns}
+    assert long.turns < short.turns
+    assert puzzle.number(r"done in (\d+) turns") == long.turns
+    assert key.number(r"long way around takes (\d+)") == long.turns
+    assert key.number(r"short way takes (\d+)") == short.turns
+
+
+def check_long_way_is_longer(puzzle, long, short, channels, calm):
+    """The answer's side is the longer one, so it isn't just a course that swings wide."""
+    assert calm or long.length > 1.149 * short.length
+    assert channels[long.side] > 1.149 * channels[short.side], channels
+    strings = puzzle.taut_strings()
+    assert strings[long.side] > strings[short.side], strings
+
+
+def check_lengths(key, long, short):
+    """The key gives each course's length, and says "only" of a dashed one that's plainly shorter."""
+    # A length is printed to a tenth, after each move is cut to a thousandth.
+    for pattern, course in [
+        (r"course, ([\d.]+) squares", long),
+        (r"lighthouse, (?:only )?([\d.]+) squares", short),
+    ]:
+        assert abs(key.number(pattern) - course.length) <= 0.05 + 0.001 * course.turns
+    if abs(long.length - short.length - 0.1) > 0.001 * short.turns:
+        assert ("lighthouse, only" in key.text) == (long.length - short.length > 0.1)
+
+
+def check_sheets(maze):
+    """Makes a maze's two sheets, and puts them through every check above."""
+    print(maze.heading, flush=True)
+    puzzle, key = maze.puzzle(), maze.key()
+    if not maze.calm and (maze.size, maze.seed) in FINGERPRINTS:
+        assert puzzle.fingerprint() == FINGERPRINTS[maze.size, maze.seed], puzzle.fingerprint()
     for sheet in (puzzle, key):
         check_axes(sheet)
         check_chart(sheet)
         check_page(sheet)
         check_printing(sheet)
-        assert f"{size}{' calm' * calm} sea, seed {seed}" in (mark.text for mark in sheet.marks)
-        assert ("current" in sheet.text.lower()) != calm
-    assert re.findall(r"(\d)\.  [A-Z]", puzzle.text) == list("12345" if calm else "123456")
-    assert not any(puzzle.find("sea", name) for name in ("solid", "dashed", "turns"))
-    assert puzzle.start not in puzzle.edges and puzzle.lighthouse in puzzle.edges
+        check_wording(sheet, maze)
 
-    check_examples(puzzle, calm)
+    check_puzzle_chart(puzzle, key)
+    check_rule_numbers(puzzle, maze.calm)
+    check_examples(puzzle, maze.calm)
     check_arrows(key, "solid")
     check_arrows(key, "dashed")
     check_turn_numbers(key)
     check_numbers_hide_nothing(key)
 
-    long_log, long_side, long_length = key.sail("solid")
-    short_log, short_side, short_length = key.sail("dashed")
-    long_turns, short_turns = len(long_log), len(short_log)
-    rows = ["Steering", "Speed", "Position"] + ([] if calm else ["Current"])
-    assert key.printed_log() == [{row: turn[row] for row in rows} for turn in long_log]
-    blank_log = puzzle.printed_log()
-    assert len(blank_log) == max(30, long_turns + 2, short_turns), len(blank_log)
-    assert all(column == {"Speed": None, "Position": None} for column in blank_log)
-    assert puzzle.fewest_turns() == {long_side: long_turns, short_side: short_turns}
-    assert long_turns < short_turns
-    assert calm or long_length > 1.149 * short_length
-
-    # The long way's channel is longer too, so the answer isn't just a course that swings wide.
-    lines, strings = puzzle.grid_lines(), puzzle.taut_strings()
-    assert lines[long_side] > 1.149 * lines[short_side], lines
-    assert strings[long_side] > strings[short_side], strings
-    check_lesson(key, lines[long_side], lines[short_side])
-
-    assert puzzle.number(r"done in (\d+) turns") == long_turns
-    assert key.number(r"long way around takes (\d+)") == long_turns
-    assert key.number(r"short way takes (\d+)") == short_turns
-    assert key.pair("The boat starts at") == key.start and key.pair("with speed") == (0, 0)
-
-    # A length is printed to a tenth, after each move is cut to a thousandth.
-    for pattern, length, turns in [
-        (r"course, ([\d.]+) squares", long_length, long_turns),
-        (r"lighthouse, (?:only )?([\d.]+) squares", short_length, short_turns),
-    ]:
-        assert abs(key.number(pattern) - length) <= 0.05 + 0.001 * turns
-    if abs(long_length - short_length - 0.1) > 0.001 * short_turns:
-        assert ("lighthouse, only" in key.text) == (long_length - short_length > 0.1)
+    long, short, channels = key.sail("solid"), key.sail("dashed"), puzzle.grid_lines()
+    check_answer_log(key, long, maze.calm)
+    check_blank_log(puzzle, long, short)
+    check_turns(puzzle, key, long, short)
+    check_long_way_is_longer(puzzle, long, short, channels, maze.calm)
+    check_lengths(key, long, short)
+    check_lesson(key, channels[long.side], channels[short.side])

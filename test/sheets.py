@@ -12,6 +12,7 @@ import os
 import re
 import subprocess
 from collections import defaultdict
+from typing import NamedTuple
 
 import svg
 
@@ -60,6 +61,28 @@ def beyond(a, b):
     return (b[0] + (b[0] - a[0]) / 1000, b[1] + (b[1] - a[1]) / 1000)
 
 
+class Maze(NamedTuple):
+    """Says which maze to ask the program for."""
+
+    size: str
+    seed: int
+    calm: bool = False
+
+    @property
+    def heading(self):
+        return f"{self.size}{' calm' * self.calm} sea, seed {self.seed}"
+
+    def run(self, *more, check=True):
+        options = ["--size", self.size, f"--seed={self.seed}", *["--calm"] * self.calm, *more]
+        return subprocess.run([os.environ["PROGRAM"], *options], check=check, capture_output=True)
+
+    def puzzle(self):
+        return Sheet(self.run().stdout)
+
+    def key(self):
+        return Sheet(self.run("--key").stdout)
+
+
 class Paper:
     """Squared paper, whose lines are counted from the west and the south."""
 
@@ -103,11 +126,22 @@ class Paper:
         return pushes
 
 
+class Course(NamedTuple):
+    """One of a key's two courses, as it was sailed from its arrows."""
+
+    log: list
+    side: bool
+    length: float
+
+    @property
+    def turns(self):
+        return len(self.log)
+
+
 class Sheet:
-    def __init__(self, *arguments):
-        run = subprocess.run([os.environ["PROGRAM"], *arguments], check=True, capture_output=True)
-        self.marks = svg.marks(run.stdout)
-        self.size, self.margin = svg.page_setup(run.stdout, BROWSER_MARGIN)
+    def __init__(self, source):
+        self.marks = svg.marks(source)
+        self.size, self.margin = svg.page_setup(source, BROWSER_MARGIN)
         self.text = " ".join(mark.text for mark in self.marks if mark.tag == "text")
         self.paper = Paper(self.find("sea", "grid"))
         self.start, self.dock, self.lighthouse = (
@@ -211,7 +245,7 @@ class Sheet:
         return self.shortest(pegs_in_sight)
 
     def sail(self, pen):
-        """Follows the arrows of one pen by the rules. Returns the log, the side and the length."""
+        """Follows the arrows of one pen by the rules, and returns their Course."""
         at, speed, side, log, length = self.start, (0, 0), False, [], 0
         for mark in self.find(pen):
             ends = [self.paper.point(spot) for spot in mark.points]
@@ -226,7 +260,7 @@ class Sheet:
             length += math.dist(at, to)
             at, speed = to, move
         assert (at, speed) == (self.dock, (0, 0)), "not at rest on the dock"
-        return log, side, length
+        return Course(log, side, length)
 
     def printed_log(self):
         """Reads each turn's column by the number above it, and each entry by its row's heading."""
