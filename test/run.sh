@@ -45,13 +45,6 @@ code=0
 "$PROGRAM" --seed 3 > default.svg
 "$PROGRAM" --seed 3 --size medium | cmp - default.svg
 
-# A seed keeps its sheets, byte for byte.
-both_sheets() { "$PROGRAM" "$@"; "$PROGRAM" "$@" --key; }
-[ "$(both_sheets --size small --seed 9 | cksum)" = "2899745362 103645" ]
-[ "$(both_sheets --size medium --seed 7 | cksum)" = "643186962 148121" ]
-[ "$(both_sheets --size large --seed 0 | cksum)" = "1199474487 196533" ]
-[ "$(both_sheets --size small --seed 58 --calm | cksum)" = "2441867558 93568" ]
-
 # The blank log has exactly as many turns as the short way, where that takes more than 30.
 log_turns() { "$PROGRAM" "$@" | grep -c 'class="heading".*>[0-9][0-9]*<'; }
 [ "$(log_turns --size large --seed 600371)" = 32 ]

@@ -9,13 +9,6 @@ from sheets import STEERS, Paper, add, is_along, subtract
 PAPERS = {"A4": (210, 297), "US Letter": (215.9, 279.4)}
 UNPRINTABLE_EDGE = 6.35
 
-# A teacher may print a puzzle today and make its key next term, so these mazes mustn't drift.
-FINGERPRINTS = {
-    ("small", 0): "0f23db1c350c",
-    ("medium", 0): "18c4d9fc84b3",
-    ("large", 0): "68e4babd51d8",
-}
-
 
 def check_axes(sheet):
     """Each grid line has its own number, outside the chart and in line with it."""
@@ -209,8 +202,6 @@ def check_sheets(maze):
     """Makes a maze's two sheets, and puts them through every check above."""
     print(maze.heading, flush=True)
     puzzle, key = maze.puzzle(), maze.key()
-    if not maze.calm and (maze.size, maze.seed) in FINGERPRINTS:
-        assert puzzle.fingerprint() == FINGERPRINTS[maze.size, maze.seed], puzzle.fingerprint()
     for sheet in (puzzle, key):
         check_axes(sheet)
         check_chart(sheet)

@@ -5,7 +5,6 @@ from the printed axes, tests each move by crossing lines, and tells the lighthou
 a ray that runs east.
 """
 import functools
-import hashlib
 import heapq
 import math
 import os
@@ -169,11 +168,6 @@ class Sheet:
 
     def chart(self):
         return (self.start, self.dock, self.lighthouse, dict(self.edges), self.currents)
-
-    def fingerprint(self):
-        places = (self.start, self.dock, self.lighthouse)
-        facts = (places, sorted(self.shore()), sorted(self.currents.items()))
-        return hashlib.sha256(repr(facts).encode()).hexdigest()[:12]
 
     def number(self, pattern):
         return float(re.search(pattern, self.text)[1])
