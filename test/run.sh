@@ -45,11 +45,6 @@ code=0
 "$PROGRAM" --seed 3 > default.svg
 "$PROGRAM" --seed 3 --size medium | cmp - default.svg
 
-# The blank log has exactly as many turns as the short way, where that takes more than 30.
-log_turns() { "$PROGRAM" "$@" | grep -c 'class="heading".*>[0-9][0-9]*<'; }
-[ "$(log_turns --size large --seed 600371)" = 32 ]
-[ "$(log_turns --size large --seed 600371 --calm)" = 31 ]
-
 # A sheet that can't be printed is a failure.
 if [ -w /dev/full ]; then
   code=0

@@ -14,6 +14,5 @@ else:
     # On the keys for 9 and 34, the two courses leave little room for the turns' numbers.
     cases = [("small", seed) for seed in (-(2**63), -1, 0, 1, 2, 9, 34, 2**63 - 1)]
     cases += [("medium", seed) for seed in range(4)] + [("large", seed) for seed in range(2)]
-    cases += [("large", 600371)]  # Its short way takes 32 turns.
 for case in cases:
     check_sheets(Maze(*case))

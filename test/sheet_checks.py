@@ -199,7 +199,7 @@ def check_lengths(key, long, short):
 
 
 def check_sheets(maze):
-    """Makes a maze's two sheets, and puts them through every check above."""
+    """Makes a maze's two sheets, and puts them through every check above. Returns them."""
     print(maze.heading, flush=True)
     puzzle, key = maze.puzzle(), maze.key()
     for sheet in (puzzle, key):
@@ -224,3 +224,4 @@ def check_sheets(maze):
     check_long_way_is_longer(puzzle, long, short, channels, maze.calm)
     check_lengths(key, long, short)
     check_lesson(key, channels[long.side], channels[short.side])
+    return puzzle, key
